@@ -1,0 +1,15 @@
+# Notes
+
+## Open questions
+- **Can terms overlap?** The spec doesn't say. They're refused, even for one shared day, since a copy could then be promised to two students at once. A year-long course is enrolled in each term.
+- **Should a term that has begun be forecast?** It's left out, and the report says so. Its students' own books are among the loans, so it would look short by every book they hold.
+- **May the order name an edition that a course only accepts?** Only if another course requires it, and is short of it, since an edition that nobody asks for may be out of print. So buying an edition that several courses merely accept could sometimes take fewer copies.
+- **Can a course need two books?** The spec gives it one, and the editions that it accepts are of that title. For a second book, list it as a second course.
+
+## Rules that must always hold
+1. A student gets a different edition only if the course explicitly permits it.
+2. A copy counts toward a term only if it's undamaged, and is on the shelf or due back before the term starts.
+3. No copy serves two students at once.
+4. No student is reported short if another way of handing out the books would leave fewer without. So a flexible course never takes a stricter course's only copies while others that it accepts sit idle.
+5. The order gives every student a book in every term, and has no copy that could be left off.
+6. A mistake in the files stops the forecast and says where it is. It's never guessed at.
