@@ -1,0 +1,48 @@
+// Small generated schools with one title, and a slow model of them that's written from the spec.
+import ./allocation { Demand }
+
+pub const edition_count = 4
+
+pub type Few = Int where 0 <= it <= 12
+pub type EditionNumber = Int where 0 <= it < edition_count
+pub data SmallCourse { students: Few, required: EditionNumber, accepts: [Bool; 4] }
+pub type SmallCourses = List<SmallCourse> where it.size <= 6
+
+pub fn SmallCourse.can_use(self, edition: Int) -> Bool { edition == @required or @accepts[edition] }
+
+pub fn SmallCourse.demand(self) -> Demand {
+  var also_accepts = List<Size>()
+  for edition, is_accepted in @accepts {
+    if is_accepted and edition != @required { also_accepts.push(edition) }
+  }
+
+  Demand { students: u32(@students), required: @required, also_accepts }
+}
+
+pub fn sizes(numbers: [Few]) -> List<Size> { numbers.map(number => Size(number)) }
+
+// By Hall's theorem, this is the worst gap between a set of editions' copies and the students who
+// can use nothing else.
+pub fn unavoidable_shortage(stock: [Size], courses: [SmallCourse]) -> Int {
+  var worst = 0
+  for set in 0..(1 << edition_count) {
+    var gap = 0
+    for edition, copies in stock {
+      if is_in(set, edition) { gap -= copies }
+    }
+
+    for course in courses {
+      is_confined = every edition in 0..edition_count {
+        is_in(set, edition) or not course.can_use(edition)
+      }
+
+      if is_confined { gap += course.students }
+    }
+
+    worst = max(worst, gap)
+  }
+
+  worst
+}
+
+fn is_in(set: Int, edition: Int) -> Bool { (set >> edition) % 2 == 1 }
