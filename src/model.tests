@@ -46,3 +46,28 @@ pub fn unavoidable_shortage(stock: [Size], courses: [SmallCourse]) -> Int {
 }
 
 fn is_in(set: Int, edition: Int) -> Bool { (set >> edition) % 2 == 1 }
+
+// Hands out one book at a time, as README.md describes, and returns each course's number.
+pub fn fair_shares(stock: [Size], courses: [SmallCourse]) -> List<Int> {
+  var served = courses.map(course => SmallCourse { ..course, students: 0, accepts: [false; 4] })
+  while give_one(stock, courses, edit served) {}
+  for at, course in courses { served[at].accepts = course.accepts }
+  while give_one(stock, courses, edit served) {}
+  served.map(course => Int(course.students))
+}
+
+fn give_one(stock: [Size], courses: [SmallCourse], edit served: List<SmallCourse>) -> Bool {
+  var candidates = List<(F64, Int)>()
+  for at, course in courses {
+    if served[at].students == course.students { continue }
+    var trial = copy served
+    trial[at].students += 1
+    if unavoidable_shortage(stock, trial) == 0 {
+      candidates.push((F64(served[at].students) / F64(course.students), at))
+    }
+  }
+
+  (_, neediest) = candidates.min_by(candidate => candidate.0) else return false
+  served[neediest].students += 1
+  true
+}

@@ -67,9 +67,72 @@ fn top_up(edit books: Allocation, course: Size, target: Int) -> Bool {
   true
 }
 
-// Gives books to as many students as possible.
+// Gives books to as many students as possible. Each edition goes first to the courses that require
+// it, and only what's left fills other courses' gaps.
 pub fn share_out(stock: [Size], demands: [Demand]) -> Allocation {
+  var strict = Allocation(copy stock, demands.map(each => Demand { ..each, also_accepts: [] }))
+  spread_evenly(edit strict)
+
   var books = Allocation(copy stock, copy demands)
-  for course, demand in demands { _ = top_up(edit books, course, demand.students) }
+  for course, demand in demands { books.give(course, demand.required, strict.served(course)) }
+  spread_evenly(edit books)
   books
+}
+
+// Acts as if each copy went in turn to the course with the smallest share of its students served,
+// and to the earlier course in a tie. But it works in bulk, so large numbers take no longer.
+fn spread_evenly(edit books: Allocation) {
+  loop {
+    var waiting = List<Size>()
+    for course in 0..books.demands.size {
+      if books.without_book(course) > 0 and search(books, [course]).found is not none {
+        waiting.push(course)
+      }
+    }
+
+    // With this many levels, going up by one gives no course more than one book.
+    levels = waiting.map(course => Int(books.demands[course].students)).max() else return
+    level = raise_together(edit books, waiting, levels)
+    if level == levels { return }
+
+    // The next level can't be reached by all, so at least one course stops waiting here.
+    waiting.retain(course => books.served(course) < quota(books.demands[course], level + 1, levels))
+    waiting.sort_with((a, b) => has_smaller_share(books, a, b))
+    for course in waiting { _ = top_up(edit books, course, books.served(course) + 1) }
+  }
+}
+
+// Raises the courses to the highest level that they can all reach, and returns it.
+fn raise_together(edit books: Allocation, courses: [Size], levels: Int) -> Int {
+  var reached = 0, too_high = levels + 1
+  while reached + 1 < too_high {
+    level = (reached + too_high) / 2
+    var trial = copy books
+    if try_level(edit trial, courses, level, levels) {
+      books = trial
+      reached = level
+    } else {
+      too_high = level
+    }
+  }
+
+  reached
+}
+
+fn try_level(edit books: Allocation, courses: [Size], level: Int, levels: Int) -> Bool {
+  for course in courses {
+    if not top_up(edit books, course, quota(books.demands[course], level, levels)) { return false }
+  }
+
+  true
+}
+
+// The fewest books that serve `level / levels` of a course's students.
+fn quota(demand: Demand, level: Int, levels: Int) -> Int {
+  Int(demand.students).mul_div(level, levels, :ceiling) else panic("a level is at most `levels`")
+}
+
+fn has_smaller_share(books: Allocation, a: Size, b: Size) -> Bool {
+  i128(books.served(a)) * books.demands[b].students
+    < i128(books.served(b)) * books.demands[a].students
 }

@@ -26,3 +26,37 @@ test "the shortage is the least that's possible" (stock: [Few; 4], courses: Smal
   books = share_out(model.sizes(stock), courses.map(each => each.demand()))
   expect books.shortage() == model.unavoidable_shortage(model.sizes(stock), courses)
 }
+
+test "a shortage is spread in proportion, and the earlier course wins a tie" {
+  expect share_out([45], [course(60, 0), course(30, 0)]).given == [[30], [15]]
+  expect share_out([3], [course(9, 0), course(9, 0)]).given == [[2], [1]]
+}
+
+test "a course that requires an edition gets it before one that only accepts it" {
+  expect share_out([20, 0], [course(20, 1, [0]), course(20, 0)]).given == [[0, 0], [20, 0]]
+}
+
+test "spare copies of another edition ease a strict course's shortage too" {
+  expect share_out([20, 10], [course(20, 0, [1]), course(20, 0)]).given == [[5, 10], [15, 0]]
+}
+
+test "the largest numbers are shared at once" {
+  most = u32.max_value()
+  books = share_out([Size(most), 1], [course(most, 0, [1]), course(most, 0), course(0, 1)])
+  expect books.given == [[2_147_483_647, 1], [2_147_483_648, 0], [0, 0]]
+}
+
+test "it's the same as handing out one book at a time" (stock: [Few; 4], courses: SmallCourses) {
+  books = share_out(model.sizes(stock), courses.map(each => each.demand()))
+  expect books.given.map(row => row.sum()) == model.fair_shares(model.sizes(stock), courses)
+}
+
+test "nobody has a substitute while their own edition is idle" (
+  stock: [Few; 4],
+  courses: SmallCourses,
+) {
+  books = share_out(model.sizes(stock), courses.map(each => each.demand()))
+  for at, each in courses {
+    if books.idle(each.required) > 0 { expect books.given[at][each.required] == each.students }
+  }
+}
