@@ -1,5 +1,6 @@
 // Records which course gets which copies of one title in one term. Editions and courses are
 // numbered by their positions in `stock` and `demands`.
+part proofs/bottleneck
 
 pub data Demand { students: u32, required: Size, also_accepts: List<Size> = [] }
 
@@ -51,7 +52,21 @@ pub fn Allocation.without_book(self, course: Size) -> Int {
   @demands[course].students - @served(course)
 }
 
+pub spec fn shortage_of(books: Allocation) -> Int {
+  range_list(0, books.demands.size).sum(course => short_in(books, course))
+}
+
+pub spec fn short_in(books: Allocation, course: Int) -> Int {
+  if 0 <= course < books.demands.size {
+    books.demands[course].students - books.given[course].sum()
+  } else {
+    0
+  }
+}
+
 pub fn Allocation.shortage(self) -> Int {
+  claim result == shortage_of(self)
+
   var total = 0
   for course in 0..@demands.size { total += @without_book(course) }
   total
@@ -76,6 +91,57 @@ pub fn Allocation.take_back(edit self, course: Size, edition: Size, copies: Size
   require copies <= @given[course][edition]
 
   @given[course][edition] -= copies
+}
+
+// No other way to hand out the same copies to the same courses leaves fewer students without.
+pub spec fn is_best(books: Allocation) -> Bool {
+  every other: Allocation {
+    if other.stock == books.stock and other.demands == books.demands {
+      shortage_of(books) <= shortage_of(other)
+    }
+  }
+}
+
+// Checks that the scarce editions explain the whole shortage. None of their copies is idle, and a
+// course that could use any other edition has all its books, none of them scarce.
+pub fn Allocation.has_bottleneck(self, is_scarce: [Bool]) -> Bool {
+  require is_scarce.size == @stock.size
+  claim if result { is_best(self) }
+
+  for edition, scarce in is_scarce {
+    if scarce and @idle(edition) > 0 { return false }
+  }
+
+  for course, demand in @demands {
+    invariant every done in 0..course {
+      is_confined(@demands[done], is_scarce) or is_clear(self, done, is_scarce)
+    }
+
+    if is_confined(demand, is_scarce) { continue }
+    holds_scarce = any edition, scarce in is_scarce { scarce and @given[course][edition] > 0 }
+    if holds_scarce or @without_book(course) > 0 { return false }
+  }
+
+  prove every other: Allocation {
+    if other.stock == @stock and other.demands == @demands {
+      shortage_of(self) <= shortage_of(other)
+    }
+  } by {
+    bottleneck_limits(self, other, is_scarce)
+  }
+
+  true
+}
+
+fn is_confined(demand: Demand, is_scarce: [Bool]) -> Bool {
+  every edition, scarce in is_scarce { scarce or not demand.permits(edition) }
+}
+
+test "a shortage that a switch would cure has no bottleneck" {
+  flexible = Demand { students: 1, required: 0, also_accepts: [1] }
+  var books = Allocation([1, 1], [flexible, Demand { students: 1, required: 0 }])
+  books.give(0, 0, 1)
+  expect not books.has_bottleneck([each(false, true), each(false, true)])
 }
 
 test "copies move between the shelf and a course" {

@@ -60,6 +60,8 @@ fn top_up(edit books: Allocation, course: Size, target: Int) -> Bool {
 
     for move in chain {
       if move.gives_up is some(edition) { books.take_back(move.course, edition, copies) }
+
+      // allow(slow-guard): it only adds up one course's copies and one edition's.
       books.give(move.course, move.takes, copies)
     }
   }
@@ -70,13 +72,32 @@ fn top_up(edit books: Allocation, course: Size, target: Int) -> Bool {
 // Gives books to as many students as possible. Each edition goes first to the courses that require
 // it, and only what's left fills other courses' gaps.
 pub fn share_out(stock: [Size], demands: [Demand]) -> Allocation {
+  claim result.stock == stock and result.demands == demands
+  claim allocation.is_best(result)
+
   var strict = Allocation(copy stock, demands.map(each => Demand { ..each, also_accepts: [] }))
   spread_evenly(edit strict)
 
   var books = Allocation(copy stock, copy demands)
-  for course, demand in demands { books.give(course, demand.required, strict.served(course)) }
+  for course, demand in demands {
+    // allow(slow-guard): it only adds up one course's copies and one edition's.
+    books.give(course, demand.required, strict.served(course))
+  }
+
   spread_evenly(edit books)
+
+  if not books.has_bottleneck(scarce_editions(books)) { panic("more students could have a book") }
   books
+}
+
+// Flags the editions that a course that's short could draw on, directly or by others' switching.
+fn scarce_editions(books: Allocation) -> List<Bool> {
+  var short = List<Size>()
+  for course in 0..books.demands.size {
+    if books.without_book(course) > 0 { short.push(course) }
+  }
+
+  search(books, short).moves.map(move => move is not none)
 }
 
 // Acts as if each copy went in turn to the course with the smallest share of its students served,
