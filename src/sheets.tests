@@ -1,0 +1,39 @@
+import time { Date }
+
+data Row { full_name: Name, copies: u32, due: Date? }
+Row is csv.Csv
+
+fn read(text: Str) -> List<(Place, Row)> { Sheet { name: "a.csv", text }.rows<Row>() }
+
+fn complaint(text: Str) -> Text {
+  _ = read(text) catch e { return "{e.place.line}: {e.message}" }
+  "none"
+}
+
+test "a spreadsheet's export is read as it is" {
+  rows = read("\u{feff}Due, Shelf,Copies,Full Name\r\n,,,\r\n,B4, 7 ,\"Art, Volume 1\"\r\n")
+  expect rows == [
+    (Place { file: "a.csv", line: 3 }, Row { full_name: "Art, Volume 1", copies: 7, due: none }),
+  ]
+}
+
+test "the columns are needed even if there are no rows" {
+  expect complaint(each("", "full_name,copies\n", "Art,1,\n"))
+    == "1: the first line has to name the columns full_name, copies, due"
+  expect read("full_name,copies,due\n").is_empty()
+}
+
+test "a bad cell or row is refused with its line" {
+  (row, message) = each(
+    (" ,1,", "column full_name: can't be blank"),
+    ("Art,-1,", "column copies: must be from 0 to 4294967295"),
+    ("Art,9780131103627,", "column copies: must be from 0 to 4294967295"),
+    ("Art,2.5,", "column copies: must be a whole number"),
+    ("Art,,", "column copies: is empty, but must be a whole number"),
+    ("Art,1,2027-02-30", "column due: must be a date, such as 2026-01-02"),
+    ("Art,1,9/1/27", "column due: must be a date, such as 2026-01-02"),
+    ("Art,1", "a row has a different number of cells than the header"),
+    ("\"Art,1,", "a quote isn't closed"),
+  )
+  expect complaint("full_name,copies,due\n{row}\n") == "2: {message}"
+}
