@@ -1,0 +1,92 @@
+// Reads what the school owns, has lent out and knows to be damaged.
+import csv
+import time { Date }
+import unicode { name_key }
+import ./sheets { Name, Place, Sheet }
+import ./stock { Edition, ListedCopy }
+
+data BookRow { title: Name, edition: Name, copies: u32 }
+data LoanRow { title: Name, edition: Name, number: Name, due: Date }
+data DamagedRow { title: Name, edition: Name, number: Name }
+
+BookRow is csv.Csv
+LoanRow is csv.Csv { number as "copy" }
+DamagedRow is csv.Csv { number as "copy" }
+
+pub data Title { name: Text, editions: List<Edition> = [] }
+
+// Positions in `Inventory.titles`, and in that title's `editions`.
+pub data BookId { title: Size, edition: Size }
+
+// The maps' keys are names as `name_key` gives them.
+pub type Inventory {
+  pub readonly titles: List<Title> = [],
+  title_positions: Map<Text, Size> = Map(),
+  books: Map<(Text, Text), BookId> = Map(),
+  copy_positions: Map<(BookId, Text), Size> = Map(),
+}
+
+pub fn Inventory.read(books: Sheet, loans: Sheet, damaged: Sheet) -> Inventory {
+  var inventory = Inventory {}
+  for (place, row) in books.rows<BookRow>() { inventory.add_edition(place, row) }
+  for (place, row) in loans.rows<LoanRow>() {
+    edit listed = inventory.list_copy(place, row.title, row.edition, row.number)
+    if listed.due is not none {
+      fail place.mistake("copy {row.number} of {describe(row.title, row.edition)} is on loan twice")
+    }
+
+    listed.due = row.due
+  }
+
+  for (place, row) in damaged.rows<DamagedRow>() {
+    edit listed = inventory.list_copy(place, row.title, row.edition, row.number)
+    listed.is_damaged = true
+  }
+
+  inventory
+}
+
+// A book that isn't listed is likelier a misspelling than one that the school has none of.
+pub fn Inventory.find(self, place: Place, title: Str, edition: Str) -> BookId {
+  @books.get((name_key(title), name_key(edition))) else fail place.mistake(
+    "{describe(title, edition)} isn't in books.csv. If the school has none, list it with 0 copies"
+  )
+}
+
+pub fn describe(title: Str, edition: Str) -> Text { "{title} ({edition})" }
+
+fn Inventory.add_edition(edit self, place: Place, row: BookRow) {
+  key = (name_key(row.title), name_key(row.edition))
+  if @books.has(key) {
+    fail place.mistake("{describe(row.title, row.edition)} is listed twice")
+  }
+
+  title = @title_positions.get_or_insert(key.0, @titles.size)
+  if title == @titles.size { @titles.push(Title { name: row.title }) }
+  @books[key] = BookId { title, edition: @titles[title].editions.size }
+  @titles[title].editions.push(Edition { name: row.edition, owned: row.copies })
+}
+
+// Returns the copy's one record, which is new if no earlier row named it.
+fn Inventory.list_copy(
+  edit self,
+  place: Place,
+  title: Str,
+  edition: Str,
+  number: Str,
+) -> edit ListedCopy fails sheets.Mistake {
+  book = @find(place, title, edition)
+  edit owner = @titles[book.title].editions[book.edition]
+  position = @copy_positions.get_or_insert((book, name_key(number)), owner.listed.size)
+  if position == owner.listed.size {
+    if position == owner.owned {
+      fail place.mistake(
+        "more copies of {describe(title, edition)} are on loan or damaged than the {owner.owned} owned"
+      )
+    }
+
+    owner.listed.push(ListedCopy {})
+  }
+
+  owner.listed[position]
+}
