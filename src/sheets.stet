@@ -16,6 +16,7 @@ pub fn Sheet.rows<T: csv.Csv + Owned>(self) -> List<(Place, T)> {
     fail match e {
       Mistake(mistake) => mistake
       csv.ParseError(bad) => @at(bad.line).mistake("{bad.kind.message()}")
+      csv.RecordError(bad) if bad.column.is_empty() => @at(bad.line).mistake("{bad.message}")
       csv.RecordError(bad) => @at(bad.line).mistake("column {bad.column}: {bad.message}")
     }
   }
