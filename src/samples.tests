@@ -1,0 +1,23 @@
+// Builds a school's files from the rows that a test cares about.
+import ./school { Files }
+import ./sheets { Sheet }
+
+const two_terms = "Fall,2027-09-01,2027-12-17\nSpring,2028-01-10,2028-05-26"
+
+pub fn files(
+  books: Str,
+  courses: Str,
+  enrollment: Str,
+  loans: Str = "",
+  damaged: Str = "",
+  terms: Str = two_terms,
+) -> Files {
+  Files {
+    books: Sheet { name: "books.csv", text: "title,edition,copies\n{books}" },
+    loans: Sheet { name: "loans.csv", text: "title,edition,copy,due\n{loans}" },
+    damaged: Sheet { name: "damaged.csv", text: "title,edition,copy\n{damaged}" },
+    terms: Sheet { name: "terms.csv", text: "term,starts,ends\n{terms}" },
+    courses: Sheet { name: "courses.csv", text: "course,title,edition,also_accepts\n{courses}" },
+    enrollment: Sheet { name: "enrollment.csv", text: "term,course,students\n{enrollment}" },
+  }
+}
