@@ -1,0 +1,151 @@
+// Lays a forecast out for the clerk to read.
+import printf
+import time { Date }
+import unicode { Align }
+import ./forecast { Forecast, Purchase, TermForecast }
+import ./inventory { BookId }
+import ./school { School }
+
+pub fn render(school: School, forecast: Forecast) -> Text {
+  var sections = introduction(school, forecast)
+  for term in forecast.terms { sections.append(term_sections(school, term, forecast.today)) }
+  sections.append(whole_order(school, forecast))
+  sections.filter(section => not section.is_empty()).join("\n")
+}
+
+fn introduction(school: School, forecast: Forecast) -> List<Text> {
+  var text = line("Textbook forecast as of {forecast.today}")
+  text += line("Shortages are what would happen if nothing were ordered.")
+  for term in forecast.begun {
+    text += line("{term.name} is left out, as it has already begun.")
+  }
+
+  running = Set.of(forecast.terms.flat_map(term => term.outcomes.map(outcome => outcome.course)))
+  for at, course in school.courses {
+    if not running.has(at) {
+      text += line("{course.name} has no students in any coming term.")
+    }
+  }
+
+  [text]
+}
+
+fn term_sections(school: School, forecast: TermForecast, today: Date) -> List<Text> {
+  term = forecast.term
+  students = forecast.outcomes.sum(outcome => outcome.students)
+  short = forecast.outcomes.sum(outcome => outcome.without_book)
+  ordered = forecast.purchases.sum(purchase => purchase.copies)
+  advice = if ordered > 0 {
+    "Order {count_copies(ordered)}, to arrive before {term.starts}:"
+  } else if short > 0 {
+    "Nothing more to order: the earlier terms' orders cover this one."
+  } else {
+    "Nothing to order."
+  }
+
+  [
+    line("== {term.name}: {term.starts} to {term.ends} =="),
+    line("Students without a book: {short} of {students}") + short_courses(school, forecast),
+    titled("Stock of the titles that are short:", short_stock(school, forecast, today)),
+    titled("Courses that would use another edition:", substitutes(school, forecast)),
+    line(advice) + purchase_table(school, forecast.purchases),
+  ]
+}
+
+fn short_courses(school: School, forecast: TermForecast) -> Text {
+  rows = forecast.outcomes.filter(outcome => outcome.without_book > 0).map(outcome => {
+    course = school.courses[outcome.course]
+    numbered_row(
+      [course.name, book_name(school, course.requires)],
+      [outcome.students, outcome.without_book],
+    )
+  })
+
+  tabulate(["Course", "Requires"], ["Students", "Without a book"], rows)
+}
+
+fn short_stock(school: School, forecast: TermForecast, today: Date) -> Text {
+  var titles = Set<Size>(), rows = List<List<Text>>()
+  for outcome in forecast.outcomes {
+    if outcome.without_book > 0 { titles.add(school.courses[outcome.course].requires.title) }
+  }
+
+  starts = forecast.term.starts
+  for title in titles {
+    for at, edition in school.inventory.titles[title].editions {
+      rows.push(
+        numbered_row(
+          [book_name(school, BookId { title, edition: at })],
+          [
+            edition.owned,
+            edition.count_listed(:damaged, today, starts),
+            edition.count_listed(:overdue, today, starts),
+            edition.count_listed(:due_too_late, today, starts),
+            edition.available(today, starts),
+          ],
+        )
+      )
+    }
+  }
+
+  tabulate(["Book"], ["Owned", "Damaged", "Overdue", "Due too late", "Available"], rows)
+}
+
+fn substitutes(school: School, forecast: TermForecast) -> Text {
+  var rows = List<List<Text>>()
+  for outcome in forecast.outcomes {
+    course = school.courses[outcome.course]
+    for edition, copies in outcome.given {
+      if copies == 0 or edition == course.requires.edition { continue }
+      book = BookId { title: course.requires.title, edition }
+      rows.push(numbered_row([course.name, book_name(school, book)], [copies]))
+    }
+  }
+
+  tabulate(["Course", "Book"], ["Copies"], rows)
+}
+
+fn whole_order(school: School, forecast: Forecast) -> List<Text> {
+  var totals = Map<BookId, Int>()
+  for term in forecast.terms {
+    for purchase in term.purchases { totals.get_or_insert(purchase.book, 0) += purchase.copies }
+  }
+
+  purchases = totals
+    .map((book, copies) => Purchase { book, copies })
+    .sorted_by(purchase => (purchase.book.title, purchase.book.edition))
+  total = purchases.sum(purchase => purchase.copies)
+  advice = if total == 0 { "Nothing to order." } else { "Order {count_copies(total)} in all:" }
+  [line("== All terms =="), line(advice) + purchase_table(school, purchases)]
+}
+
+fn purchase_table(school: School, purchases: [Purchase]) -> Text {
+  rows = purchases.map(each => numbered_row([book_name(school, each.book)], [each.copies]))
+  tabulate(["Book"], ["Copies"], rows)
+}
+
+fn book_name(school: School, book: BookId) -> Text {
+  title = school.inventory.titles[book.title]
+  inventory.describe(title.name, title.editions[book.edition].name)
+}
+
+fn count_copies(count: Int) -> Text { count.with_noun("copy", "copies") }
+
+// Names come from the files, so they may hold line breaks or terminal escapes.
+fn line(text: Str) -> Text { "{printf.replace_control_chars(text)}\n" }
+
+fn titled(heading: Str, body: Str) -> Text {
+  if body.is_empty() { "" } else { line(heading) + body }
+}
+
+fn numbered_row(names: [Text], numbers: [Int]) -> List<Text> {
+  names + numbers.map(number => "{number}")
+}
+
+// Returns nothing if there are no rows.
+fn tabulate(name_headings: [Text], number_headings: [Text], rows: [List<Text>]) -> Text {
+  if rows.is_empty() { return "" }
+  alignments = name_headings.map(_ => Align.left) + number_headings.map(_ => Align.right)
+  laid_out = unicode.format_table([name_headings + number_headings] + rows, alignments)
+  laid_out.lines().map(row => "  {row}\n").join("")
+}

@@ -1,0 +1,102 @@
+import ./samples
+
+fn report_on(today: Str, files: school.Files) -> Text {
+  read = School.read(files)
+  render(read, Forecast.of(read, Date.read(today) else panic("not a date")))
+}
+
+test "a report has each term's shortage, its causes and its order" {
+  files = samples.files(
+    books: "Art,1st,3\nArt,2nd,10",
+    courses: "Drawing,Art,2nd,1st\nPainting,Art,2nd,",
+    enrollment: "Fall,Drawing,6\nFall,Painting,6\nSpring,Painting,9",
+    loans: "Art,2nd,a,2027-06-01\nArt,2nd,b,2027-10-01\nArt,2nd,c,2027-10-01\nArt,2nd,d,2027-06-01",
+    damaged: "Art,2nd,d\nArt,2nd,e\nArt,2nd,f",
+  )
+  expect report_on("2027-06-15", files) == """
+    Textbook forecast as of 2027-06-15
+    Shortages are what would happen if nothing were ordered.
+
+    == Fall: 2027-09-01 to 2027-12-17 ==
+
+    Students without a book: 5 of 12
+      Course    Requires   Students  Without a book
+      Drawing   Art (2nd)         6               2
+      Painting  Art (2nd)         6               3
+
+    Stock of the titles that are short:
+      Book       Owned  Damaged  Overdue  Due too late  Available
+      Art (1st)      3        0        0             0          3
+      Art (2nd)     10        3        1             2          4
+
+    Courses that would use another edition:
+      Course   Book       Copies
+      Drawing  Art (1st)       3
+
+    Order 5 copies, to arrive before 2027-09-01:
+      Book       Copies
+      Art (2nd)       5
+
+    == Spring: 2028-01-10 to 2028-05-26 ==
+
+    Students without a book: 3 of 9
+      Course    Requires   Students  Without a book
+      Painting  Art (2nd)         9               3
+
+    Stock of the titles that are short:
+      Book       Owned  Damaged  Overdue  Due too late  Available
+      Art (1st)      3        0        0             0          3
+      Art (2nd)     10        3        1             0          6
+
+    Nothing more to order: the earlier terms' orders cover this one.
+
+    == All terms ==
+
+    Order 5 copies in all:
+      Book       Copies
+      Art (2nd)       5
+
+    """
+}
+
+test "a report says what it leaves out" {
+  files = samples.files(
+    "Art,1st,3",
+    "Drawing,Art,1st,\nPainting,Art,1st,",
+    "Fall,Drawing,6\nSpring,Painting,3",
+  )
+  expect report_on("2027-10-01", files) == """
+    Textbook forecast as of 2027-10-01
+    Shortages are what would happen if nothing were ordered.
+    Fall is left out, as it has already begun.
+    Drawing has no students in any coming term.
+
+    == Spring: 2028-01-10 to 2028-05-26 ==
+
+    Students without a book: 0 of 3
+
+    Nothing to order.
+
+    == All terms ==
+
+    Nothing to order.
+
+    """
+}
+
+test "the whole order adds up the terms'" {
+  files = samples.files("Art,1st,3", "Drawing,Art,1st,", "Fall,Drawing,4\nSpring,Drawing,6")
+  text = report_on("2027-06-15", files)
+  expect text.contains("Order 1 copy, to arrive before 2027-09-01:")
+  expect text.contains("Order 2 copies, to arrive before 2028-01-10:")
+  expect text.ends_with("Order 3 copies in all:\n  Book       Copies\n  Art (1st)       3\n")
+}
+
+test "a name can't send escapes to the terminal" {
+  files = samples.files(
+    "A\u{1b}[2J,1st,0",
+    "B\u{1b},A\u{1b}[2J,1st,\nC\u{1b},A\u{1b}[2J,1st,",
+    "Fall,B\u{1b},1",
+  )
+  expect not report_on("2027-06-15", files).contains("\u{1b}")
+}
