@@ -45,7 +45,8 @@ fn term_sections(school: School, forecast: TermForecast, today: Date) -> List<Te
 
   [
     line("== {term.name}: {term.starts} to {term.ends} =="),
-    line("Students without a book: {short} of {students}") + short_courses(school, forecast),
+    line("Students without a book: {short.with_commas()} of {students.with_commas()}")
+      + short_courses(school, forecast),
     titled("Stock of the titles that are short:", short_stock(school, forecast, today)),
     titled("Courses that would use another edition:", substitutes(school, forecast)),
     line(advice) + purchase_table(school, forecast.purchases),
@@ -139,7 +140,7 @@ fn titled(heading: Str, body: Str) -> Text {
 }
 
 fn numbered_row(names: [Text], numbers: [Int]) -> List<Text> {
-  names + numbers.map(number => "{number}")
+  names + numbers.map(number => number.with_commas())
 }
 
 // Returns nothing if there are no rows.
