@@ -13,3 +13,15 @@
 4. No student is reported short if another way of handing out the books would leave fewer without. So a flexible course never takes a stricter course's only copies while others that it accepts sit idle.
 5. The order gives every student a book in every term, and has no copy that could be left off.
 6. A mistake in the files stops the forecast and says where it is. It's never guessed at.
+
+## Other rules
+- Names match whatever their case and the spaces around them. Copy numbers are names too, so 007 and 7 are different copies.
+- Columns may come in any order. Extra columns and blank rows are ignored.
+- A copy may be in damaged.csv more than once, and counts once. Any other repeated book, loan, term, course or enrollment is refused.
+- An edition can't have more copies on loan or damaged than are owned.
+- A count is a whole number from 0 to 4,294,967,295.
+- A loan that's due today isn't overdue, and a term that starts today is still forecast.
+- It's an error if no term is left to forecast, so that an old file can't read as "nothing to order".
+- In the stock table a copy has one reason for not counting: damaged comes first, then overdue, then due too late.
+- A student who lacks books in two courses counts twice.
+- Only the first mistake in the files is reported.
