@@ -24,37 +24,16 @@ spec fn scarce_used(books: Allocation, edition: Int, is_scarce: [Bool]) -> Int {
   range_list(0, books.demands.size).sum(course => scarce_cell(books, course, edition, is_scarce))
 }
 
-proof fn sum_by_index<T: Exact>(xs: [T], f: fn(T) -> Int, g: fn(Int) -> Int) {
-  require every at, x in xs { f(x) == g(at) }
-  claim xs.sum(f) == range_list(0, xs.size).sum(g)
-
-  if xs.size > 0 { sum_by_index(xs[..xs.size - 1], f, g) }
-}
-
 proof fn confined_holds_scarce(books: Allocation, course: Int, is_scarce: [Bool]) {
   require is_scarce.size == books.stock.size, 0 <= course < books.demands.size
   require is_confined(books.demands[course], is_scarce)
   claim scarce_held(books, course, is_scarce) == books.given[course].sum()
-
-  sum_by_index(
-    books.given[course],
-    copies => copies,
-    edition => scarce_cell(books, course, edition, is_scarce),
-  )
 }
 
 proof fn used_is_handed_out(books: Allocation, edition: Int, is_scarce: [Bool]) {
   require is_scarce.size == books.stock.size, 0 <= edition < is_scarce.size
   claim scarce_used(books, edition, is_scarce)
     == if is_scarce[edition] { handed_out(books.given, edition) } else { 0 }
-
-  if is_scarce[edition] {
-    sum_by_index(
-      books.given,
-      row => row.get(edition) else 0,
-      course => scarce_cell(books, course, edition, is_scarce),
-    )
-  }
 }
 
 proof fn held_is_used(books: Allocation, is_scarce: [Bool]) {
