@@ -47,7 +47,7 @@ pub fn Allocation.new(take stock: List<Size>, take demands: List<Demand>) -> All
 pub fn Allocation.served(self, course: Size) -> Int { @given[course].sum() }
 
 pub fn Allocation.without_book(self, course: Size) -> Int {
-  claim result >= 0
+  claim result == short_in(self, course) and result >= 0
 
   @demands[course].students - @served(course)
 }
