@@ -13,6 +13,7 @@
 4. No student is reported short if another way of handing out the books would leave fewer without. So a flexible course never takes a stricter course's only copies while others that it accepts sit idle.
 5. The order gives every student a book in every term, and has no copy that could be left off.
 6. A mistake in the files stops the forecast and says where it is. It's never guessed at.
+7. A course gives up its required edition only when it has to. No other way to give each course as many books has fewer students on a substitute.
 
 ## Other rules
 - Names match whatever their case and the spaces around them. Copy numbers are names too, so 007 and 7 are different copies.

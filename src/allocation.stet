@@ -8,6 +8,10 @@ pub fn Demand.permits(self, edition: Int) -> Bool {
   edition == @required or @also_accepts.any(accepted => accepted == edition)
 }
 
+pub fn Demand.substitutes_per_copy(self, edition: Int) -> Int {
+  if edition == @required { 0 } else { 1 }
+}
+
 // `given[course][edition]` is a number of copies.
 pub type Allocation {
   pub readonly stock: List<Size>,

@@ -71,3 +71,29 @@ fn give_one(stock: [Size], courses: [SmallCourse], edit served: List<SmallCourse
   served[neediest].students += 1
   true
 }
+
+// Tries every edition for every student who gets a book, and returns how few of them could have
+// another edition than their course requires.
+pub fn fewest_substitutes(stock: [Size], courses: [SmallCourse], served: [Int]) -> Int {
+  // The keys are what may be left on the shelf.
+  var fewest = Map.of_pairs([(stock.map(copies => Int(copies)), 0)])
+  for at, course in courses {
+    for _ in 0..served[at] {
+      var next = Map<List<Int>, Int>()
+      for shelf, so_far in fewest {
+        for edition, copies in shelf {
+          if copies == 0 or not course.can_use(edition) { continue }
+          var left = copy shelf
+          left[edition] -= 1
+          count = so_far + if edition == course.required { 0 } else { 1 }
+          edit best = next.get_or_insert(left, count)
+          best = min(best, count)
+        }
+      }
+
+      fewest = next
+    }
+  }
+
+  fewest.values().min() else panic("that many students can't be served")
+}

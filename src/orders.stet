@@ -26,7 +26,7 @@ pub fn schedule(terms: [Need], edition_count: Size) -> List<List<Size>> {
 fn fill_every_gap(terms: [Need], edition_count: Size) -> List<Size> {
   var order = List.filled(edition_count, Size(0))
   for term in terms {
-    books = sharing.share_out(stock_with(term, order), term.demands)
+    books = sharing.fair_shares(stock_with(term, order), term.demands)
     for course, demand in term.demands { order[demand.required] += books.without_book(course) }
   }
 
@@ -50,7 +50,7 @@ fn trimmed(take order: List<Size>, floor: [Size], terms: [Need]) -> List<Size> {
 }
 
 fn shortage(term: Need, order: [Size]) -> Int {
-  sharing.share_out(stock_with(term, order), term.demands).shortage()
+  sharing.least_shortage(stock_with(term, order), term.demands)
 }
 
 fn stock_with(term: Need, order: [Size]) -> List<Size> {

@@ -1,5 +1,6 @@
 // Decides how one title's copies are handed out in one term.
 import ./allocation { Allocation, Demand }
+import ./substitutes
 
 // A course takes copies of an edition, in place of another if it `gives_up` one.
 data Move { course: Size, takes: Size, gives_up: Size? }
@@ -69,11 +70,30 @@ fn top_up(edit books: Allocation, course: Size, target: Int) -> Bool {
   true
 }
 
-// Gives books to as many students as possible. Each edition goes first to the courses that require
-// it, and only what's left fills other courses' gaps.
+// Gives books to as many students as possible, and a substitute to as few of them as possible.
 pub fn share_out(stock: [Size], demands: [Demand]) -> Allocation {
   claim result.stock == stock and result.demands == demands
   claim allocation.is_best(result)
+
+  var books = fair_shares(stock, demands)
+  substitutes.minimize(edit books)
+  if not books.has_bottleneck(scarce_editions(books)) { panic("more students could have a book") }
+  books
+}
+
+// The number of students that `share_out` leaves without a book. It's quicker to find, as it
+// doesn't matter who they are.
+pub fn least_shortage(stock: [Size], demands: [Demand]) -> Int {
+  var books = Allocation(copy stock, copy demands)
+  for course, demand in demands { _ = top_up(edit books, course, demand.students) }
+  if not books.has_bottleneck(scarce_editions(books)) { panic("more students could have a book") }
+  books.shortage()
+}
+
+// Decides how many books each course gets. Each edition goes first to the courses that require it,
+// and only what's left fills other courses' gaps.
+pub fn fair_shares(stock: [Size], demands: [Demand]) -> Allocation {
+  claim result.stock == stock and result.demands == demands
 
   var strict = Allocation(copy stock, demands.map(each => Demand { ..each, also_accepts: [] }))
   spread_evenly(edit strict)
@@ -85,8 +105,6 @@ pub fn share_out(stock: [Size], demands: [Demand]) -> Allocation {
   }
 
   spread_evenly(edit books)
-
-  if not books.has_bottleneck(scarce_editions(books)) { panic("more students could have a book") }
   books
 }
 

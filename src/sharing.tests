@@ -1,3 +1,5 @@
+import arrays
+import random
 import ./model { Few, SmallCourses }
 
 fn course(students: u32, required: Size, take also_accepts: List<Size> = []) -> Demand {
@@ -23,8 +25,10 @@ test "several courses switch editions to free a copy" {
 }
 
 test "the shortage is the least that's possible" (stock: [Few; 4], courses: SmallCourses) {
-  books = share_out(model.sizes(stock), courses.map(each => each.demand()))
-  expect books.shortage() == model.unavoidable_shortage(model.sizes(stock), courses)
+  demands = courses.map(each => each.demand())
+  least = model.unavoidable_shortage(model.sizes(stock), courses)
+  expect share_out(model.sizes(stock), demands).shortage() == least
+  expect least_shortage(model.sizes(stock), demands) == least
 }
 
 test "a shortage is spread in proportion, and the earlier course wins a tie" {
@@ -58,5 +62,36 @@ test "nobody has a substitute while their own edition is idle" (
   books = share_out(model.sizes(stock), courses.map(each => each.demand()))
   for at, each in courses {
     if books.idle(each.required) > 0 { expect books.given[at][each.required] == each.students }
+  }
+}
+
+test "a course keeps its required edition if another course can take its substitute" {
+  books = share_out([12, 17, 5, 0], [course(16, 3, [2, 0]), course(15, 2, [0, 1])])
+  expect books.given == [[12, 0, 4, 0], [0, 14, 1, 0]]
+}
+
+fn expect_fewest_substitutes(stock: [Size], courses: [model.SmallCourse]) {
+  books = share_out(stock, courses.map(each => each.demand()))
+  served = books.given.map(row => row.sum())
+  var kept = 0
+  for at, each in courses { kept += books.given[at][each.required] }
+  expect served.sum() - kept == model.fewest_substitutes(stock, courses, served)
+}
+
+test "as few students as possible have a substitute" (stock: [Few; 4], courses: SmallCourses) {
+  expect_fewest_substitutes(model.sizes(stock), courses)
+}
+
+// Generated schools seldom make courses switch, so these have about as many copies as students.
+test "and that holds when copies are tight" (seed: u64) {
+  var rng = random.new(seed)
+  for _ in 0..10 {
+    courses = List.filled_by(5, _ => model.SmallCourse {
+      students: 1 + rng.below(4),
+      required: rng.below(4),
+      accepts: arrays.map([0; 4], _ => rng.below(2) == 0),
+    })
+
+    expect_fewest_substitutes(List.filled_by(4, _ => Size(rng.below(7))), courses)
   }
 }

@@ -1,0 +1,90 @@
+// Swaps editions between courses, until as few students as possible have a substitute for the one
+// that their course requires. No course gains or loses a book.
+import ./allocation { Allocation }
+
+data Switch { course: Size, gives_up: Size, takes: Size }
+
+// An edition's price is the number of substitutes that one more copy of it would save. Prices only
+// settle if no chain of switches saves any.
+type Pricing = settled(prices: List<Size>) | can_save(chain: List<Switch>)
+
+pub fn minimize(edit books: Allocation) {
+  // Large batches go first, so that large numbers aren't moved back and forth a copy at a time.
+  var batch = max(books.stock.max() else 1, 1)
+  loop {
+    match price_editions(books, batch) {
+      :can_save(chain) => make_switches(edit books, chain)
+      :settled(_) if batch > 1 => batch /= 2
+      :settled(_) => return
+    }
+  }
+}
+
+// The Bellman-Ford algorithm, over the switches that could move at least `batch` copies.
+fn price_editions(books: Allocation, batch: Int) -> Pricing {
+  switches = possible_switches(books, batch)
+  var prices = List.filled(books.stock.size, Size(0))
+  var raised_by = List<Switch?>.filled(books.stock.size, none)
+  loop {
+    var is_settled = true
+    for switch in switches {
+      price = prices[switch.gives_up] + saving(books, switch)
+      if price <= prices[switch.takes] { continue }
+      prices[switch.takes] = price
+      raised_by[switch.takes] = switch
+      is_settled = false
+
+      // A switch saves at most one, so only a circle of them can raise a price to `prices.size`.
+      if price >= prices.size or books.idle(switch.takes) >= batch {
+        return :can_save(chain_into(switch.takes, raised_by))
+      }
+    }
+
+    if is_settled { return :settled(prices) }
+  }
+}
+
+fn possible_switches(books: Allocation, batch: Int) -> List<Switch> {
+  var switches = List<Switch>()
+  for course, demand in books.demands {
+    for gives_up, copies in books.given[course] {
+      if copies < batch { continue }
+      switches.push(Switch { course, gives_up, takes: demand.required })
+      for takes in demand.also_accepts { switches.push(Switch { course, gives_up, takes }) }
+    }
+  }
+
+  switches
+}
+
+fn saving(books: Allocation, switch: Switch) -> Int {
+  demand = books.demands[switch.course]
+  demand.substitutes_per_copy(switch.gives_up) - demand.substitutes_per_copy(switch.takes)
+}
+
+// Follows the switches that raised an edition's price. If they run into a circle, it returns that.
+fn chain_into(edition: Size, raised_by: [Switch?]) -> List<Switch> {
+  var chain = List<Switch>(), next = edition
+  while raised_by[next] is some(switch) {
+    if chain.find(switch) is some(start) { return chain.split_off(start) }
+    chain.push(switch)
+    next = switch.gives_up
+  }
+
+  chain
+}
+
+// Moves as many copies as the chain allows.
+fn make_switches(edit books: Allocation, chain: [Switch]) {
+  first = chain[0]
+  is_circle = chain.any(switch => switch.gives_up == first.takes)
+  var copies = if is_circle { Int.max_value() } else { books.idle(first.takes) }
+  for switch in chain {
+    copies = min(copies, books.given[switch.course][switch.gives_up])
+  }
+
+  for switch in chain { books.take_back(switch.course, switch.gives_up, copies) }
+
+  // allow(slow-guard): it only adds up one course's copies and one edition's.
+  for switch in chain { books.give(switch.course, switch.takes, copies) }
+}
