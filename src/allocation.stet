@@ -1,6 +1,6 @@
 // Records which course gets which copies of one title in one term. Editions and courses are
 // numbered by their positions in `stock` and `demands`.
-part proofs/bottleneck
+part proofs/bottleneck, proofs/prices
 
 pub data Demand { students: u32, required: Size, also_accepts: List<Size> = [] }
 
@@ -139,6 +139,82 @@ pub fn Allocation.has_bottleneck(self, is_scarce: [Bool]) -> Bool {
 
 fn is_confined(demand: Demand, is_scarce: [Bool]) -> Bool {
   every edition, scarce in is_scarce { scarce or not demand.permits(edition) }
+}
+
+// No other way to give each course as many books has fewer students on a substitute.
+pub spec fn has_fewest_substitutes(books: Allocation) -> Bool {
+  every other: Allocation {
+    if is_rearranged(other, books) { substitutes_of(books) <= substitutes_of(other) }
+  }
+}
+
+spec fn is_rearranged(other: Allocation, books: Allocation) -> Bool {
+  other.stock == books.stock
+    and other.demands == books.demands
+    and every course, row in books.given { other.given[course].sum() == row.sum() }
+}
+
+spec fn substitutes_of(books: Allocation) -> Int {
+  range_list(0, books.demands.size).sum(course => substitutes_in(books, course))
+}
+
+spec fn substitutes_in(books: Allocation, course: Int) -> Int {
+  range_list(0, books.stock.size).sum(edition => substitutes_given(books, course, edition))
+}
+
+spec fn substitutes_given(books: Allocation, course: Int, edition: Int) -> Int {
+  is_required = books.demands.get(course) is some(demand) and edition == demand.required
+  if is_required { 0 } else { copies_given(books, course, edition) }
+}
+
+spec fn copies_given(books: Allocation, course: Int, edition: Int) -> Int {
+  if 0 <= course < books.given.size { books.given[course].get(edition) else 0 } else { 0 }
+}
+
+// Checks that the prices explain every substitute. An edition with idle copies is free, and each
+// course has only the editions that are cheapest for it, if a substitute costs one more.
+pub fn Allocation.is_cheapest_at(self, prices: [u32]) -> Bool {
+  require prices.size == @stock.size
+  claim if result { has_fewest_substitutes(self) }
+
+  for edition, price in prices {
+    if price > 0 and @idle(edition) > 0 { return false }
+  }
+
+  least = @demands.map(demand => least_cost(demand, prices))
+  for course, demand in @demands {
+    if not holds_cheapest(demand, @given[course], prices, least[course]) { return false }
+  }
+
+  prove every other: Allocation {
+    if is_rearranged(other, self) { substitutes_of(self) <= substitutes_of(other) }
+  } by {
+    prices_limit(self, other, prices, least)
+  }
+
+  true
+}
+
+fn least_cost(demand: Demand, prices: [u32]) -> Int {
+  var least = Int(prices[demand.required])
+  for edition in demand.also_accepts { least = min(least, Int(prices[edition]) + 1) }
+  least
+}
+
+fn holds_cheapest(demand: Demand, given: [Int], prices: [u32], least: Int) -> Bool {
+  given.size == prices.size and every edition, price in prices {
+    cost = Int(price) + demand.substitutes_per_copy(edition)
+    (given[edition] == 0 or cost == least) and (cost >= least or not demand.permits(edition))
+  }
+}
+
+test "no prices explain a substitute that a swap or the shelf would save" {
+  first = Demand { students: 1, required: 0, also_accepts: [1] }
+  second = Demand { students: each(u32(0), 1), required: 1, also_accepts: [0] }
+  var books = Allocation([1, 1], [first, second])
+  books.give(0, 1, 1)
+  books.give(1, 0, second.students)
+  expect not books.is_cheapest_at([u32(each(0..3)), u32(each(0..3))])
 }
 
 test "a shortage that a switch would cure has no bottleneck" {

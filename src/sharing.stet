@@ -74,6 +74,7 @@ fn top_up(edit books: Allocation, course: Size, target: Int) -> Bool {
 pub fn share_out(stock: [Size], demands: [Demand]) -> Allocation {
   claim result.stock == stock and result.demands == demands
   claim allocation.is_best(result)
+  claim allocation.has_fewest_substitutes(result)
 
   var books = fair_shares(stock, demands)
   substitutes.minimize(edit books)

@@ -6,16 +6,24 @@ data Switch { course: Size, gives_up: Size, takes: Size }
 
 // An edition's price is the number of substitutes that one more copy of it would save. Prices only
 // settle if no chain of switches saves any.
-type Pricing = settled(prices: List<Size>) | can_save(chain: List<Switch>)
+type Pricing = settled(prices: List<u32>) | can_save(chain: List<Switch>)
 
 pub fn minimize(edit books: Allocation) {
+  claim books.stock == old books.stock and books.demands == old books.demands
+  claim allocation.has_fewest_substitutes(books)
+
+  prices = switch_until_settled(edit books)
+  if not books.is_cheapest_at(prices) { panic("fewer students could have a substitute") }
+}
+
+fn switch_until_settled(edit books: Allocation) -> List<u32> {
   // Large batches go first, so that large numbers aren't moved back and forth a copy at a time.
   var batch = max(books.stock.max() else 1, 1)
   loop {
     match price_editions(books, batch) {
       :can_save(chain) => make_switches(edit books, chain)
       :settled(_) if batch > 1 => batch /= 2
-      :settled(_) => return
+      :settled(prices) => return prices
     }
   }
 }
@@ -23,14 +31,14 @@ pub fn minimize(edit books: Allocation) {
 // The Bellman-Ford algorithm, over the switches that could move at least `batch` copies.
 fn price_editions(books: Allocation, batch: Int) -> Pricing {
   switches = possible_switches(books, batch)
-  var prices = List.filled(books.stock.size, Size(0))
+  var prices = List.filled(books.stock.size, u32(0))
   var raised_by = List<Switch?>.filled(books.stock.size, none)
   loop {
     var is_settled = true
     for switch in switches {
-      price = prices[switch.gives_up] + saving(books, switch)
+      price = Int(prices[switch.gives_up]) + saving(books, switch)
       if price <= prices[switch.takes] { continue }
-      prices[switch.takes] = price
+      prices[switch.takes] = u32(price)
       raised_by[switch.takes] = switch
       is_settled = false
 
