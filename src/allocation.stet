@@ -106,11 +106,34 @@ pub spec fn is_best(books: Allocation) -> Bool {
   }
 }
 
+// How many more students can only use the scarce editions than those editions have copies.
+pub spec fn excess(stock: [Size], demands: [Demand], is_scarce: [Bool]) -> Int {
+  range_list(0, demands.size).sum(course => students_if_confined(demands, course, is_scarce))
+    - scarce_copies(stock, is_scarce)
+}
+
+pub spec fn students_if_confined(demands: [Demand], course: Int, is_scarce: [Bool]) -> Int {
+  if demands.get(course) is some(demand) and is_confined(demand, is_scarce) {
+    demand.students
+  } else {
+    0
+  }
+}
+
+pub spec fn scarce_copies(stock: [Size], is_scarce: [Bool]) -> Int {
+  range_list(0, is_scarce.size).sum(edition => copies_if_scarce(stock, edition, is_scarce))
+}
+
+pub spec fn copies_if_scarce(stock: [Size], edition: Int, is_scarce: [Bool]) -> Int {
+  if is_scarce.get(edition) else false { stock.get(edition) else 0 } else { 0 }
+}
+
 // Checks that the scarce editions explain the whole shortage. None of their copies is idle, and a
 // course that could use any other edition has all its books, none of them scarce.
 pub fn Allocation.has_bottleneck(self, is_scarce: [Bool]) -> Bool {
   require is_scarce.size == @stock.size
   claim if result { is_best(self) }
+  claim if result { shortage_of(self) == excess(@stock, @demands, is_scarce) }
 
   for edition, scarce in is_scarce {
     if scarce and @idle(edition) > 0 { return false }
@@ -126,12 +149,13 @@ pub fn Allocation.has_bottleneck(self, is_scarce: [Bool]) -> Bool {
     if holds_scarce or @without_book(course) > 0 { return false }
   }
 
+  proof bottleneck_is_exact(self, is_scarce)
   prove every other: Allocation {
     if other.stock == @stock and other.demands == @demands {
       shortage_of(self) <= shortage_of(other)
     }
   } by {
-    bottleneck_limits(self, other, is_scarce)
+    excess_is_unavoidable(other, is_scarce)
   }
 
   true

@@ -85,9 +85,29 @@ pub fn share_out(stock: [Size], demands: [Demand]) -> Allocation {
 // The number of students that `share_out` leaves without a book. It's quicker to find, as it
 // doesn't matter who they are.
 pub fn least_shortage(stock: [Size], demands: [Demand]) -> Int {
+  claim any books: Allocation {
+    books.stock == stock and books.demands == demands and allocation.shortage_of(books) == result
+  }
+
+  claim any is_scarce: List<Bool> {
+    is_scarce.size == stock.size and allocation.excess(stock, demands, is_scarce) == result
+  }
+
+  claim every is_scarce: List<Bool> {
+    if is_scarce.size == stock.size { allocation.excess(stock, demands, is_scarce) <= result }
+  }
+
   var books = Allocation(copy stock, copy demands)
   for course, demand in demands { _ = top_up(edit books, course, demand.students) }
   if not books.has_bottleneck(scarce_editions(books)) { panic("more students could have a book") }
+  prove every is_scarce: List<Bool> {
+    if is_scarce.size == stock.size {
+      allocation.excess(stock, demands, is_scarce) <= allocation.shortage_of(books)
+    }
+  } by {
+    allocation.excess_is_unavoidable(books, is_scarce)
+  }
+
   books.shortage()
 }
 

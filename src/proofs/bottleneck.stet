@@ -49,7 +49,61 @@ proof fn held_is_used(books: Allocation, is_scarce: [Bool]) {
   )
 }
 
-proof fn bottleneck_limits(books: Allocation, other: Allocation, is_scarce: [Bool]) {
+// The students of the confined courses, from `first` on, who have no book.
+pub spec fn confined_short(books: Allocation, is_scarce: [Bool], first: Int) -> Int {
+  range_list(first, books.demands.size).sum(course => short_if_confined(books, course, is_scarce))
+}
+
+pub spec fn short_if_confined(books: Allocation, course: Int, is_scarce: [Bool]) -> Int {
+  if students_if_confined(books.demands, course, is_scarce) > 0 {
+    short_in(books, course)
+  } else {
+    0
+  }
+}
+
+// However the copies are handed out, the confined courses are short by at least the excess.
+pub proof fn excess_is_unavoidable(books: Allocation, is_scarce: [Bool]) {
+  require is_scarce.size == books.stock.size
+  claim excess(books.stock, books.demands, is_scarce) <= confined_short(books, is_scarce, 0)
+  claim confined_short(books, is_scarce, 0) <= shortage_of(books)
+
+  courses = range_list(0, books.demands.size)
+  prove every edition in 0..is_scarce.size {
+    scarce_used(books, edition, is_scarce) <= copies_if_scarce(books.stock, edition, is_scarce)
+  } by {
+    used_is_handed_out(books, edition, is_scarce)
+  }
+
+  sum_le(
+    range_list(0, is_scarce.size),
+    edition => scarce_used(books, edition, is_scarce),
+    edition => copies_if_scarce(books.stock, edition, is_scarce),
+  )
+  held_is_used(books, is_scarce)
+
+  prove every course in 0..books.demands.size {
+    students_if_confined(books.demands, course, is_scarce)
+      <= short_if_confined(books, course, is_scarce) + scarce_held(books, course, is_scarce)
+  } by {
+    if is_confined(books.demands[course], is_scarce) {
+      confined_holds_scarce(books, course, is_scarce)
+    }
+  }
+
+  sum_le(
+    courses,
+    course => students_if_confined(books.demands, course, is_scarce),
+    course => short_if_confined(books, course, is_scarce) + scarce_held(books, course, is_scarce),
+  )
+  sum_le(
+    courses,
+    course => short_if_confined(books, course, is_scarce),
+    course => short_in(books, course),
+  )
+}
+
+proof fn bottleneck_is_exact(books: Allocation, is_scarce: [Bool]) {
   require is_scarce.size == books.stock.size
   require every edition, scarce in is_scarce {
     if scarce { handed_out(books.given, edition) == books.stock[edition] }
@@ -59,42 +113,33 @@ proof fn bottleneck_limits(books: Allocation, other: Allocation, is_scarce: [Boo
     is_confined(demand, is_scarce) or is_clear(books, course, is_scarce)
   }
 
-  claim if other.stock == books.stock and other.demands == books.demands {
-    shortage_of(books) <= shortage_of(other)
-  }
-
-  if other.stock != books.stock or other.demands != books.demands { return }
-  courses = range_list(0, books.demands.size)
-  editions = range_list(0, is_scarce.size)
+  claim shortage_of(books) == excess(books.stock, books.demands, is_scarce)
 
   prove every edition in 0..is_scarce.size {
-    scarce_used(other, edition, is_scarce) <= scarce_used(books, edition, is_scarce)
+    scarce_used(books, edition, is_scarce) == copies_if_scarce(books.stock, edition, is_scarce)
   } by {
     used_is_handed_out(books, edition, is_scarce)
-    used_is_handed_out(other, edition, is_scarce)
   }
 
-  sum_le(
-    editions,
-    edition => scarce_used(other, edition, is_scarce),
+  sum_same(
+    range_list(0, is_scarce.size),
     edition => scarce_used(books, edition, is_scarce),
+    edition => copies_if_scarce(books.stock, edition, is_scarce),
   )
   held_is_used(books, is_scarce)
-  held_is_used(other, is_scarce)
 
   prove every course in 0..books.demands.size {
-    short_in(books, course) + scarce_held(books, course, is_scarce)
-      <= short_in(other, course) + scarce_held(other, course, is_scarce)
+    students_if_confined(books.demands, course, is_scarce)
+      == short_in(books, course) + scarce_held(books, course, is_scarce)
   } by {
     if is_confined(books.demands[course], is_scarce) {
       confined_holds_scarce(books, course, is_scarce)
-      confined_holds_scarce(other, course, is_scarce)
     }
   }
 
-  sum_le(
-    courses,
+  sum_same(
+    range_list(0, books.demands.size),
+    course => students_if_confined(books.demands, course, is_scarce),
     course => short_in(books, course) + scarce_held(books, course, is_scarce),
-    course => short_in(other, course) + scarce_held(other, course, is_scarce),
   )
 }
