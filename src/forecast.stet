@@ -42,7 +42,7 @@ fn Forecast.add_title(edit self, school: School, title: Size, courses: [Size]) {
     demands: courses.map(course => demand(school.courses[course], @begun.size + at)),
   })
 
-  deliveries = orders.schedule(needs, editions.size)
+  bought = orders.schedule(needs, editions.size)
   for at, need in needs {
     books = sharing.share_out(need.stock, need.demands)
     for row, course in courses {
@@ -52,7 +52,8 @@ fn Forecast.add_title(edit self, school: School, title: Size, courses: [Size]) {
       @terms[at].outcomes.push(Outcome { course, students, without_book, given: books.given[row] })
     }
 
-    for edition, copies in deliveries[at] {
+    for edition, before in bought[at] {
+      copies = bought[at + 1][edition] - before
       if copies > 0 {
         @terms[at].purchases.push(Purchase { book: BookId { title, edition }, copies })
       }

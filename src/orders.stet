@@ -1,58 +1,178 @@
 // Decides how many copies of one title to order, and for which term. A copy that's bought for one
 // term serves the later ones too.
-import ./allocation { Demand }
+part proofs/cover
+
+import ./allocation { Allocation, Demand }
 import ./sharing
 
 // One title in one term: the available copies of each edition, and the courses that use it.
 pub data Need { stock: List<Size>, demands: List<Demand> }
 
-// Returns, for each term, how many copies of each edition have to arrive before it starts.
+// With these copies of each edition on top of its stock, the term can give every student a book.
+pub spec fn is_enough(bought: [Int], term: Need) -> Bool {
+  any books: Allocation {
+    books.demands == term.demands
+      and books.stock.size == term.stock.size
+      and bought.size == term.stock.size
+      and (every edition, copies in books.stock { copies == term.stock[edition] + bought[edition] })
+      and allocation.shortage_of(books) == 0
+  }
+}
+
+// Whichever copies are left off the order, some student in some term goes without.
+pub spec fn has_no_spare(order: [Int], terms: [Need]) -> Bool {
+  every fewer: List<Size> {
+    if is_within(fewer, order) and every term in terms { is_enough(fewer, term) } {
+      is_within(order, fewer)
+    }
+  }
+}
+
+// The term can't do without any of the copies that take the stock from `before` to `after`.
+pub spec fn is_needed_by(before: [Int], after: [Int], term: Need) -> Bool {
+  every fewer: List<Size> {
+    if is_within(before, fewer) and is_within(fewer, after) and is_enough(fewer, term) {
+      is_within(after, fewer)
+    }
+  }
+}
+
+pub spec fn is_within(smaller: [Int], larger: [Int]) -> Bool {
+  smaller.size == larger.size and every edition, copies in smaller { copies <= larger[edition] }
+}
+
+// Returns the copies of each edition that have been bought after 0, 1, 2 and so on of the terms.
+// So the last is the whole order, and each term's delivery is the difference between two.
 pub fn schedule(terms: [Need], edition_count: Size) -> List<List<Size>> {
   require every term in terms { term.stock.size == edition_count }
-
-  var bought = List.filled(edition_count, Size(0)), deliveries = List<List<Size>>()
-  whole_order = trimmed(fill_every_gap(terms, edition_count), bought, terms)
-  for at, term in terms {
-    needed = trimmed(whole_order, bought, terms[at..at + 1])
-    if shortage(term, needed) > 0 { panic("the order leaves a student without a book") }
-    deliveries.push(List.filled_by(edition_count, edition => needed[edition] - bought[edition]))
-    bought = needed
+  claim result.size == terms.size + 1
+  claim result[0].size == edition_count and every copies in result[0] { copies == 0 }
+  claim every at, term in terms {
+    is_within(result[at], result[at + 1])
+      and is_enough(result[at + 1], term)
+      and is_needed_by(result[at], result[at + 1], term)
   }
 
-  deliveries
+  claim has_no_spare(result[terms.size], terms)
+
+  nothing = List.filled(edition_count, Size(0))
+  whole_order = trimmed(fill_every_gap(terms, edition_count), nothing, terms)
+  var bought: List<List<Size>> = [copy nothing]
+  for at, term in terms {
+    invariant bought.size == at + 1 and bought[0] == nothing
+    invariant is_within(bought[at], whole_order)
+    invariant every done in 0..at {
+      is_within(bought[done], bought[done + 1])
+        and is_enough(bought[done + 1], terms[done])
+        and is_needed_by(bought[done], bought[done + 1], terms[done])
+    }
+
+    needed = trimmed(whole_order, bought[at], terms[at..at + 1])
+    short = shortage(term, needed)
+
+    // So the test below never fails. It's there to find the allocation that `is_enough` asks for.
+    prove short == 0
+    if short > 0 { panic("the order leaves a student without a book") }
+    proof least_is_needed(bought[at], needed, terms[at..at + 1])
+    bought.push(needed)
+  }
+
+  proof least_has_no_spare(nothing, bought[terms.size], whole_order, terms)
+  bought
 }
 
 // Goes through the terms, buying each course's required edition for whoever is still without.
 fn fill_every_gap(terms: [Need], edition_count: Size) -> List<Size> {
+  proved require every term in terms { term.stock.size == edition_count }
+  claim result.size == edition_count and every term in terms { covers(result, term) }
+
   var order = List.filled(edition_count, Size(0))
-  for term in terms {
-    books = sharing.fair_shares(stock_with(term, order), term.demands)
-    for course, demand in term.demands { order[demand.required] += books.without_book(course) }
+  for at, term in terms {
+    invariant order.size == edition_count
+    invariant every done in 0..at { covers(order, terms[done]) }
+
+    spec before = order
+    fill_gaps(edit order, term)
+    prove every done in 0..at { covers(order, terms[done]) } by {
+      more_covers(before, order, terms[done])
+    }
   }
 
   order
+}
+
+fn fill_gaps(edit order: List<Size>, term: Need) {
+  proved require term.stock.size == order.size
+  claim is_within(old order, order) and covers(order, term)
+
+  books = sharing.fair_shares(stock_with(term, order), term.demands)
+  proof shortage_bounds_gap(books, order, term)
+  for course, demand in term.demands {
+    invariant is_within(old order, order)
+    invariant gap_is_within(order, term, books, course)
+
+    spec before = order
+    order[demand.required] += books.without_book(course)
+    proof gap_is_filled(before, order, term, books, course)
+  }
 }
 
 // Cuts an order that's enough for `terms` until no copy can be left off, keeping at least `floor`.
 // That saves an early term's copies if it accepts an edition that a later term has to buy anyway.
 fn trimmed(take order: List<Size>, floor: [Size], terms: [Need]) -> List<Size> {
+  proved require is_within(floor, order) and every term in terms { covers(order, term) }
+  claim is_within(floor, result) and is_within(result, old order)
+  claim every term in terms { covers(result, term) }
+  claim is_least(result, floor, terms, floor.size)
+
   for edition, least in floor {
+    invariant is_within(floor, order) and is_within(order, old order)
+    invariant every term in terms { covers(order, term) }
+    invariant is_least(order, floor, terms, edition)
+
     if order[edition] == least { continue }
 
     // The order was enough, so each copy that's put back serves one of those who are now short.
+    spec enough = order
     order[edition] = least
-    var worst = 0
-    for term in terms { worst = max(worst, shortage(term, order)) }
+    worst = worst_shortage(terms, order)
+    spec cut = order
     order[edition] += worst
+    proof put_back(enough, cut, order, edition, worst, terms)
   }
 
   order
 }
 
+fn worst_shortage(terms: [Need], order: [Size]) -> Int {
+  proved require every term in terms { term.stock.size == order.size }
+  claim result >= 0 and every term in terms { gaps_are_at_most(order, term, result) }
+  claim result == 0 or any term in terms { has_gap(order, term, result) }
+
+  var worst = 0
+  for at, term in terms {
+    invariant worst >= 0 and every done in 0..at { gaps_are_at_most(order, terms[done], worst) }
+    invariant worst == 0 or any done in 0..at { has_gap(order, terms[done], worst) }
+
+    worst = max(worst, shortage(term, order))
+  }
+
+  worst
+}
+
 fn shortage(term: Need, order: [Size]) -> Int {
-  sharing.least_shortage(stock_with(term, order), term.demands)
+  proved require term.stock.size == order.size
+  claim gaps_are_at_most(order, term, result) and has_gap(order, term, result)
+  claim result >= 0 and if result == 0 { is_enough(order, term) }
+
+  stock = stock_with(term, order)
+  proof gap_is_excess(stock, order, term)
+  sharing.least_shortage(stock, term.demands)
 }
 
 fn stock_with(term: Need, order: [Size]) -> List<Size> {
+  claim result.size == order.size
+  claim every edition, copies in result { copies == term.stock[edition] + order[edition] }
+
   List.filled_by(order.size, edition => term.stock[edition] + order[edition])
 }

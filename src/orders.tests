@@ -4,21 +4,33 @@ fn one_course(students: u32, required: Size, take also_accepts: List<Size> = [])
   Need { stock: [10, 0], demands: [Demand { students, required, also_accepts }] }
 }
 
+// What has to arrive before each term starts.
+fn deliveries_for(terms: [Need], edition_count: Size) -> List<List<Size>> {
+  bought = schedule(terms, edition_count)
+  List.filled_by(
+    terms.size,
+    at => List.filled_by(
+      edition_count,
+      edition => Size(bought[at + 1][edition] - bought[at][edition]),
+    ),
+  )
+}
+
 test "copies that are bought for one term serve the later ones" {
   terms = [one_course(15, 0), one_course(12, 0), one_course(18, 0)]
-  expect schedule(terms, 2) == [[5, 0], [0, 0], [3, 0]]
+  expect deliveries_for(terms, 2) == [[5, 0], [0, 0], [3, 0]]
 }
 
 test "a gap is filled with the edition that the course requires" {
-  expect schedule([one_course(15, 1, [0])], 2) == [[0, 5]]
+  expect deliveries_for([one_course(15, 1, [0])], 2) == [[0, 5]]
 }
 
 test "an edition that a later term has to buy is bought early, if it will do" {
-  expect schedule([one_course(15, 0, [1]), one_course(8, 1)], 2) == [[0, 5], [0, 3]]
-  expect schedule([one_course(15, 0), one_course(8, 1)], 2) == [[5, 0], [0, 8]]
+  expect deliveries_for([one_course(15, 0, [1]), one_course(8, 1)], 2) == [[0, 5], [0, 3]]
+  expect deliveries_for([one_course(15, 0), one_course(8, 1)], 2) == [[5, 0], [0, 8]]
 }
 
-test "with no terms there's nothing to order" { expect schedule([], 2).is_empty() }
+test "with no terms there's nothing to order" { expect deliveries_for([], 2).is_empty() }
 
 data SmallTerm { stock: [Few; 4], courses: SmallCourses }
 type SmallYear = List<SmallTerm> where it.size <= 4
@@ -34,7 +46,7 @@ test "the order is enough, comes no sooner than needed and has no spare copy" (y
     demands: term.courses.map(each => each.demand()),
   })
 
-  deliveries = schedule(terms, 4)
+  deliveries = deliveries_for(terms, 4)
   var bought = List.filled(4, Size(0))
   for at, term in year {
     expect deliveries[at].sum() == term.short_with(bought)
