@@ -1,4 +1,6 @@
 // Applies the rules to every title in every term that's still to come.
+part proofs/purchases
+
 import time { Date }
 import ./allocation { Demand }
 import ./calendar { Term }
@@ -14,50 +16,190 @@ pub data Outcome { course: Size, students: Int, without_book: Int, given: List<I
 pub data Purchase { book: BookId, copies: Int }
 
 // `purchases` are on top of the earlier terms'.
-pub data TermForecast { term: Term, outcomes: List<Outcome> = [], purchases: List<Purchase> = [] }
+pub data TermForecast { term: Term, outcomes: List<Outcome>, purchases: List<Purchase> }
 
-pub data Forecast { today: Date, begun: List<Term>, terms: List<TermForecast> }
+pub data Forecast {
+  today: Date,
+  begun: List<Term>,
+  terms: List<TermForecast>,
+  whole_order: List<Purchase>,
+}
+
+// No course can use another title's copies, so each title is worked out alone. `courses` has the
+// positions of those that use it, and `bought` is what `orders.schedule` returned.
+data TitlePlan { courses: List<Size>, needs: List<Need>, bought: List<List<Size>> }
 
 pub fn Forecast.of(school: School, today: Date) -> Forecast {
-  terms = school.calendar.terms
-  first = terms.count(term => term.starts < today)
-  var forecast = Forecast {
-    today,
-    begun: copy terms[..first],
-    terms: terms[first..].map(term => TermForecast { term }),
+  // The terms that have begun are left out, and no others.
+  claim result.begun + result.terms.map(each => each.term) == school.calendar.terms
+  claim every term in result.begun { term.starts < today }
+  claim every each in result.terms { each.term.starts >= today }
+
+  // The order gives every student a book in every term, and has no copy that could be left off.
+  claim every title in 0..school.inventory.titles.size {
+    any needs: List<Need> {
+      are_needs(needs, school, today, title, result.begun.size)
+        and is_right_order(result, title, school.inventory.titles[title].editions.size, needs)
+    }
   }
 
-  var users = List.filled(school.inventory.titles.size, List<Size>())
-  for at, course in school.courses { users[course.requires.title].push(at) }
-  for title, courses in users { forecast.add_title(school, title, courses) }
-  for edit term in forecast.terms { term.outcomes.sort_by(outcome => outcome.course) }
+  claim names_real_books(result.whole_order, school)
+  claim every term in result.terms { names_real_books(term.purchases, school) }
+
+  terms = school.calendar.terms
+  first = terms.find_where(term => term.starts >= today) else terms.size
+  plans = plan_titles(school, today, first)
+  coming = List.filled_by(terms.size - first, at => TermForecast {
+    term: terms[first + at],
+    outcomes: outcomes_in(plans, at),
+    purchases: purchases_between(plans, at, at + 1),
+  })
+
+  whole_order = purchases_between(plans, 0, coming.size)
+  forecast = Forecast { today, begun: copy terms[..first], terms: coming, whole_order }
+  prove every title in 0..school.inventory.titles.size {
+    are_needs(plans[title].needs, school, today, title, forecast.begun.size)
+      and is_right_order(
+        forecast,
+        title,
+        school.inventory.titles[title].editions.size,
+        plans[title].needs,
+      )
+  } by {
+    purchases_follow_plan(
+      forecast,
+      title,
+      school.inventory.titles[title].editions.size,
+      plans[title],
+    )
+  }
+
   forecast
 }
 
-// No course can use another title's copies, so each title is worked out alone.
-fn Forecast.add_title(edit self, school: School, title: Size, courses: [Size]) {
-  editions = school.inventory.titles[title].editions
-  needs = List.filled_by(@terms.size, at => Need {
-    stock: editions.map(edition => edition.available(@today, @terms[at].term.starts)),
-    demands: courses.map(course => demand(school.courses[course], @begun.size + at)),
+// For each term from `first` on, `needs` has the title's available copies and all its courses.
+spec fn are_needs(needs: [Need], school: School, today: Date, title: Int, first: Int) -> Bool {
+  0 <= first
+    and first + needs.size == school.calendar.terms.size
+    and every at, need in needs { is_need(need, school, today, title, first + at) }
+}
+
+spec fn is_need(need: Need, school: School, today: Date, title: Int, term: Int) -> Bool {
+  book = school.inventory.titles.get(title) else return false
+  dates = school.calendar.terms.get(term) else return false
+  courses = courses_using(school.courses, title)
+  need.stock.size == book.editions.size
+    and (every at, edition in book.editions {
+      need.stock[at] == edition.available(today, dates.starts)
+    })
+    and need.demands.size == courses.size
+    and every at, demand in need.demands {
+      school.courses.get(courses[at]) is some(course)
+        and demand.students == (course.students.get(term) else 0)
+        and demand.required == course.requires.edition
+        and demand.also_accepts == course.also_accepts
+    }
+}
+
+spec fn courses_using(courses: [school.Course], title: Int) -> [Int] {
+  range_list(0, courses.size).filter(at => uses_title(courses, at, title))
+}
+
+spec fn uses_title(courses: [school.Course], at: Int, title: Int) -> Bool {
+  courses.get(at) is some(course) and course.requires.title == title
+}
+
+spec fn is_right_order(forecast: Forecast, title: Int, edition_count: Int, needs: [Need]) -> Bool {
+  whole =
+    range_list(0, edition_count).map(edition => copies_in(forecast.whole_order, title, edition))
+  needs.size == forecast.terms.size
+    and (every at, need in needs {
+      before = arrived(forecast.terms[..at], title, edition_count)
+      after = arrived(forecast.terms[..at + 1], title, edition_count)
+      orders.is_enough(after, need) and orders.is_needed_by(before, after, need)
+    })
+    and whole == arrived(forecast.terms, title, edition_count)
+    and orders.has_no_spare(whole, needs)
+}
+
+// The copies of each of a title's editions that are ordered under these terms.
+spec fn arrived(terms: [TermForecast], title: Int, edition_count: Int) -> [Int] {
+  range_list(0, edition_count).map(edition => copies_under(terms, title, edition))
+}
+
+spec fn copies_under(terms: [TermForecast], title: Int, edition: Int) -> Int {
+  terms.sum(term => copies_in(term.purchases, title, edition))
+}
+
+spec fn copies_in(purchases: [Purchase], title: Int, edition: Int) -> Int {
+  purchases.sum(each => if each.book.title == title and each.book.edition == edition {
+    each.copies
+  } else {
+    0
   })
+}
 
-  bought = orders.schedule(needs, editions.size)
-  for at, need in needs {
-    books = sharing.share_out(need.stock, need.demands)
-    for row, course in courses {
-      students = need.demands[row].students
-      if students == 0 { continue }
-      without_book = books.without_book(row)
-      @terms[at].outcomes.push(Outcome { course, students, without_book, given: books.given[row] })
+spec fn names_real_books(purchases: [Purchase], school: School) -> Bool {
+  every each in purchases {
+    each.copies > 0
+      and school.inventory.titles.get(each.book.title) is some(title)
+      and each.book.edition < title.editions.size
+  }
+}
+
+fn plan_titles(school: School, today: Date, first: Size) -> List<TitlePlan> {
+  proved require first <= school.calendar.terms.size
+  claim result.size == school.inventory.titles.size
+  claim every title, plan in result {
+    are_needs(plan.needs, school, today, title, first)
+      and orders.is_schedule(plan.bought, plan.needs, school.inventory.titles[title].editions.size)
+  }
+
+  var plans = List<TitlePlan>()
+  for title, courses in courses_by_title(school) {
+    invariant plans.size == title
+    invariant every done, plan in plans {
+      are_needs(plan.needs, school, today, done, first)
+        and orders.is_schedule(plan.bought, plan.needs, school.inventory.titles[done].editions.size)
     }
 
-    for edition, before in bought[at] {
-      copies = bought[at + 1][edition] - before
-      if copies > 0 {
-        @terms[at].purchases.push(Purchase { book: BookId { title, edition }, copies })
-      }
+    needs = List.filled_by(
+      school.calendar.terms.size - first,
+      at => need_in(school, today, title, courses, first + at),
+    )
+    bought = orders.schedule(needs, school.inventory.titles[title].editions.size)
+    plans.push(TitlePlan { courses, needs, bought })
+  }
+
+  plans
+}
+
+fn courses_by_title(school: School) -> List<List<Size>> {
+  claim result.size == school.inventory.titles.size
+  claim every title, courses in result { courses == courses_using(school.courses, title) }
+
+  var users = List.filled(school.inventory.titles.size, List<Size>())
+  for at, course in school.courses {
+    invariant users.size == school.inventory.titles.size
+    invariant every title, courses in users {
+      courses == range_list(0, at).filter(each => uses_title(school.courses, each, title))
     }
+
+    users[course.requires.title].push(at)
+  }
+
+  users
+}
+
+fn need_in(school: School, today: Date, title: Size, courses: [Size], term: Size) -> Need {
+  claim if courses == courses_using(school.courses, title) {
+    is_need(result, school, today, title, term)
+  }
+
+  starts = school.calendar.terms[term].starts
+  Need {
+    stock: school.inventory.titles[title].editions.map(edition => edition.available(today, starts)),
+    demands: courses.map(course => demand(school.courses[course], term)),
   }
 }
 
@@ -67,4 +209,52 @@ fn demand(course: school.Course, term: Size) -> Demand {
     required: course.requires.edition,
     also_accepts: course.also_accepts,
   }
+}
+
+fn outcomes_in(plans: [TitlePlan], term: Size) -> List<Outcome> {
+  var outcomes = List<Outcome>()
+  for plan in plans {
+    need = plan.needs[term]
+    books = sharing.share_out(need.stock, need.demands)
+    for row, course in plan.courses {
+      students = need.demands[row].students
+      if students == 0 { continue }
+      without_book = books.without_book(row)
+      outcomes.push(Outcome { course, students, without_book, given: books.given[row] })
+    }
+  }
+
+  outcomes.sort_by(outcome => outcome.course)
+  outcomes
+}
+
+// What's bought for the coming terms from `start` up to `end`, in the order of books.csv's titles.
+fn purchases_between(plans: [TitlePlan], start: Size, end: Size) -> List<Purchase> {
+  claim every title, plan in plans {
+    every edition in 0..edition_count_at(plan, end) {
+      copies_in(result, title, edition) == max(growth(plan, start, end, edition), 0)
+    }
+  }
+
+  claim every each in result {
+    each.copies > 0
+      and each.book.title < plans.size
+      and each.book.edition < edition_count_at(plans[each.book.title], end)
+  }
+
+  var purchases = List<Purchase>()
+  for title, plan in plans {
+    invariant is_listed_up_to(purchases, plans, start, end, title, 0)
+
+    for edition, after in plan.bought[end] {
+      invariant is_listed_up_to(purchases, plans, start, end, title, edition)
+
+      copies = after - plan.bought[start][edition]
+      if copies > 0 {
+        purchases.push(Purchase { book: BookId { title, edition }, copies })
+      }
+    }
+  }
+
+  purchases
 }

@@ -41,26 +41,30 @@ pub spec fn is_within(smaller: [Int], larger: [Int]) -> Bool {
   smaller.size == larger.size and every edition, copies in smaller { copies <= larger[edition] }
 }
 
+pub spec fn is_schedule(bought: [List<Size>], terms: [Need], edition_count: Int) -> Bool {
+  bought.size == terms.size + 1
+    and (every row in bought { row.size == edition_count })
+    and (every copies in bought[0] { copies == 0 })
+    and (every at, term in terms {
+      is_within(bought[at], bought[at + 1])
+        and is_enough(bought[at + 1], term)
+        and is_needed_by(bought[at], bought[at + 1], term)
+    })
+    and has_no_spare(bought[terms.size], terms)
+}
+
 // Returns the copies of each edition that have been bought after 0, 1, 2 and so on of the terms.
 // So the last is the whole order, and each term's delivery is the difference between two.
 pub fn schedule(terms: [Need], edition_count: Size) -> List<List<Size>> {
   require every term in terms { term.stock.size == edition_count }
-  claim result.size == terms.size + 1
-  claim result[0].size == edition_count and every copies in result[0] { copies == 0 }
-  claim every at, term in terms {
-    is_within(result[at], result[at + 1])
-      and is_enough(result[at + 1], term)
-      and is_needed_by(result[at], result[at + 1], term)
-  }
-
-  claim has_no_spare(result[terms.size], terms)
+  claim is_schedule(result, terms, edition_count)
 
   nothing = List.filled(edition_count, Size(0))
   whole_order = trimmed(fill_every_gap(terms, edition_count), nothing, terms)
   var bought: List<List<Size>> = [copy nothing]
   for at, term in terms {
     invariant bought.size == at + 1 and bought[0] == nothing
-    invariant is_within(bought[at], whole_order)
+    invariant every row in bought { is_within(row, whole_order) }
     invariant every done in 0..at {
       is_within(bought[done], bought[done + 1])
         and is_enough(bought[done + 1], terms[done])

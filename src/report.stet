@@ -9,7 +9,7 @@ import ./school { School }
 pub fn render(school: School, forecast: Forecast) -> Text {
   var sections = introduction(school, forecast)
   for term in forecast.terms { sections.append(term_sections(school, term, forecast.today)) }
-  sections.append(whole_order(school, forecast))
+  sections.append(whole_order(school, forecast.whole_order))
   sections.filter(section => not section.is_empty()).join("\n")
 }
 
@@ -106,15 +106,7 @@ fn substitutes(school: School, forecast: TermForecast) -> Text {
   tabulate(["Course", "Book"], ["Copies"], rows)
 }
 
-fn whole_order(school: School, forecast: Forecast) -> List<Text> {
-  var totals = Map<BookId, Int>()
-  for term in forecast.terms {
-    for purchase in term.purchases { totals.get_or_insert(purchase.book, 0) += purchase.copies }
-  }
-
-  purchases = totals
-    .map((book, copies) => Purchase { book, copies })
-    .sorted_by(purchase => (purchase.book.title, purchase.book.edition))
+fn whole_order(school: School, purchases: [Purchase]) -> List<Text> {
   total = purchases.sum(purchase => purchase.copies)
   advice = if total == 0 { "Nothing to order." } else { "Order {count_copies(total)} in all:" }
   [line("== All terms =="), line(advice) + purchase_table(school, purchases)]
