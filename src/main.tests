@@ -1,6 +1,9 @@
 // These tests run the real main on a simulated machine.
+import random
 import tasks
 import server/scenarios { CommandResult, run_command, start_command, write_file }
+import ./audit
+import ./random_school { RandomSchool }
 
 const example = embed "../example/"
 
@@ -18,6 +21,22 @@ test "the example school" with scenarios {
     expect result.stdout.contains("Students without a book: 14 of 145\n")
     expect result.stdout.contains("Students without a book: 22 of 170\n")
     expect result.stdout.contains("Order 22 copies in all:\n")
+  })
+}
+
+test "every line of a random school's report is right" (seed: u64) with scenarios {
+  var rng = random.new(seed)
+  school = RandomSchool(edit rng)
+  files = school.files(edit rng)
+  scenarios.run(main, autostart: false, () => {
+    for sheet in files { write_file("school/{sheet.name}", sheet.text) }
+    result = run_command("school --today {random_school.date(school.today)}")
+    if school.terms.all(term => term.starts < school.today) {
+      expect result.exit_code == 1 and result.stdout == ""
+    } else {
+      expect result.exit_code == 0 and result.stderr == ""
+      audit.expect_right_report(school, result.stdout)
+    }
   })
 }
 

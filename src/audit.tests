@@ -1,0 +1,231 @@
+// Reads a printed report line by line, as the clerk would, and holds it to the slow model. Where
+// the rules allow several answers, as for substitutes and the order, it checks the one that's
+// there.
+import ./model
+import ./random_school { RandomSchool, book_name, date }
+
+// The lines that are still to be read, without the blank ones.
+type Page { lines: Deque<Text> }
+
+fn Page.expect_line(edit self, text: Str) { expect @lines.pop_front() == text }
+
+fn Page.has_line(edit self, text: Str) -> Bool {
+  is_next = @lines.first() == text
+  if is_next { _ = @lines.pop_front() }
+  is_next
+}
+
+// Returns the rows of the table that comes next, if one does, with a | between the cells.
+fn Page.read_table(edit self, headings: Str) -> List<Text> {
+  var rows = List<Text>()
+  while @lines.first() is some(line) and line.starts_with("  ") {
+    rows.push(
+      line.split_text("  ").filter(cell => not cell.is_blank()).map(cell => cell.trim()).join("|")
+    )
+    _ = @lines.pop_front()
+  }
+
+  if rows.is_empty() { return rows }
+  expect rows[0] == headings and rows.size > 1
+  rows.split_off(1)
+}
+
+// Takes the first row if it begins with these names, and returns its number of copies, or else 0.
+fn take_copies(edit rows: List<Text>, names: Str) -> Int {
+  digits = rows.first()?.strip_prefix("{names}|") else return 0
+  copies = digits.to_int() else 0
+  expect copies > 0
+  _ = rows.remove(0)
+  copies
+}
+
+// Returns the copies of each edition of each title.
+fn Page.read_order(edit self, school: RandomSchool) -> List<List<Int>> {
+  var rows = @read_table("Book|Copies")
+  order = List.filled_by(school.copies.size, title => {
+    List.filled_by(
+      school.copies[title].size,
+      edition => take_copies(edit rows, book_name(title, edition)),
+    )
+  })
+
+  expect rows == []
+  order
+}
+
+pub fn expect_right_report(school: RandomSchool, report: Str) {
+  var page = Page { lines: Deque() }
+  for line in report.lines() {
+    if not line.is_empty() { page.lines.push_back(line) }
+  }
+
+  page.expect_line("Textbook forecast as of {date(school.today)}")
+  page.expect_line("Shortages are what would happen if nothing were ordered.")
+  var coming = List<Int>()
+  for at, term in school.terms {
+    if term.starts >= school.today {
+      coming.push(at)
+    } else {
+      page.expect_line("{term.name} is left out, as it has already begun.")
+    }
+  }
+
+  for course in school.courses {
+    if coming.all(term => course.in_term(term).students == 0) {
+      page.expect_line("{course.name} has no students in any coming term.")
+    }
+  }
+
+  var bought = school.copies.map(editions => editions.map(_ => 0))
+  for at in coming {
+    term = school.terms[at]
+    page.expect_line("== {term.name}: {date(term.starts)} to {date(term.ends)} ==")
+    served = fair_shares(school, at)
+    short = page.expect_shortages(school, at, served)
+    page.expect_substitutes(school, at, served)
+    page.expect_delivery(school, at, short, edit bought)
+  }
+
+  page.expect_whole_order(school, coming, bought)
+  expect page.lines.size == 0
+}
+
+// The number of books that each course should get, by its name.
+fn fair_shares(school: RandomSchool, term: Int) -> Map<Text, Int> {
+  var served = Map<Text, Int>()
+  for title in 0..school.copies.size {
+    users = school.users(title)
+    shares = model.fair_shares(school.stock(title, term), users.map(each => each.in_term(term)))
+    for at, course in users { served[course.name] = shares[at] }
+  }
+
+  served
+}
+
+// Returns the number of students without a book.
+fn Page.expect_shortages(
+  edit self,
+  school: RandomSchool,
+  term: Int,
+  served: Map<Text, Int>,
+) -> Int {
+  var course_rows = List<Text>(), short_titles = List<Int>(), all_students = 0, all_short = 0
+  for course in school.courses {
+    students = course.in_term(term).students
+    short = students - served[course.name]
+    all_students += students
+    all_short += short
+    if short == 0 { continue }
+    book = book_name(course.title, course.rules.required)
+    course_rows.push("{course.name}|{book}|{students}|{short}")
+    _ = short_titles.push_unique(course.title)
+  }
+
+  @expect_line("Students without a book: {all_short} of {all_students}")
+  expect @read_table("Course|Requires|Students|Without a book") == course_rows
+
+  var stock_rows = List<Text>()
+  for title in short_titles {
+    for edition in 0..school.copies[title].size {
+      counts = school.stock_row(title, edition, term).map(count => "{count}")
+      stock_rows.push("{book_name(title, edition)}|{counts.join("|")}")
+    }
+  }
+
+  expect @has_line("Stock of the titles that are short:") == (all_short > 0)
+  expect @read_table("Book|Owned|Damaged|Overdue|Due too late|Available") == stock_rows
+  all_short
+}
+
+// A course's other books are of its required edition, so the table gives the whole allocation.
+fn Page.expect_substitutes(edit self, school: RandomSchool, term: Int, served: Map<Text, Int>) {
+  has_heading = @has_line("Courses that would use another edition:")
+  var rows = @read_table("Course|Book|Copies")
+  expect has_heading == (rows.size > 0)
+
+  var shelves = List.filled_by(
+    school.copies.size,
+    title => school.stock(title, term).map(copies => Int(copies)),
+  )
+  var substitutes = List.filled(school.copies.size, 0)
+  for course in school.courses {
+    edit shelf = shelves[course.title]
+    var own = served[course.name]
+    for edition in 0..shelf.size {
+      copies = take_copies(edit rows, "{course.name}|{book_name(course.title, edition)}")
+      expect copies == 0 or (course.rules.accepts[edition] and edition != course.rules.required)
+      shelf[edition] -= copies
+      own -= copies
+      substitutes[course.title] += copies
+    }
+
+    shelf[course.rules.required] -= own
+    expect own >= 0 and shelf.all(left => left >= 0)
+  }
+
+  expect rows == []
+  for title, count in substitutes {
+    users = school.users(title)
+    expect count == model.fewest_substitutes(
+      school.stock(title, term),
+      users.map(each => each.in_term(term)),
+      users.map(each => served[each.name]),
+    )
+  }
+}
+
+// What's delivered for a term is just as many copies as it still lacks, and they serve everyone.
+fn Page.expect_delivery(
+  edit self,
+  school: RandomSchool,
+  term: Int,
+  short: Int,
+  edit bought: List<List<Int>>,
+) {
+  lacking = List.filled_by(bought.size, title => short_with(school, title, term, bought[title]))
+  @expect_line(
+    if lacking.sum() > 0 {
+      "Order {count_copies(lacking.sum())}, to arrive before {date(school.terms[term].starts)}:"
+    } else if short > 0 {
+      "Nothing more to order: the earlier terms' orders cover this one."
+    } else {
+      "Nothing to order."
+    }
+  )
+
+  for title, delivery in @read_order(school) {
+    expect delivery.sum() == lacking[title]
+    for edition, copies in delivery { bought[title][edition] += copies }
+    expect short_with(school, title, term, bought[title]) == 0
+  }
+}
+
+fn Page.expect_whole_order(edit self, school: RandomSchool, coming: [Int], bought: [List<Int>]) {
+  total = bought.sum(order => order.sum())
+  @expect_line("== All terms ==")
+  @expect_line(if total > 0 { "Order {count_copies(total)} in all:" } else { "Nothing to order." })
+  expect @read_order(school) == bought
+
+  for title, order in bought {
+    for edition, copies in order {
+      if copies == 0 { continue }
+      requirers = school.users(title).filter(course => course.rules.required == edition)
+      expect requirers.any(course => coming.any(term => course.in_term(term).students > 0))
+      var fewer = copy order
+      fewer[edition] -= 1
+      expect coming.any(term => short_with(school, title, term, fewer) > 0)
+    }
+  }
+}
+
+fn short_with(school: RandomSchool, title: Int, term: Int, bought: [Int]) -> Int {
+  stock = school.stock(title, term)
+  model.unavoidable_shortage(
+    List.filled_by(stock.size, edition => Size(stock[edition] + bought[edition])),
+    school.users(title).map(course => course.in_term(term)),
+  )
+}
+
+fn count_copies(count: Int) -> Text {
+  if count == 1 { "1 copy" } else { "{count} copies" }
+}

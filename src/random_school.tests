@@ -1,0 +1,170 @@
+// A random school with several titles and terms, its files, and the plain facts about it. Dates
+// are days in one fortnight, so that loans, terms and today often fall on the same one.
+import arrays
+import random { Rng }
+import time { Date }
+import ./model { SmallCourse }
+import ./samples
+import ./sheets
+
+pub data OneCopy { is_damaged: Bool, due: Int? }
+pub data Term { name: Text, starts: Int, ends: Int }
+
+// `students` is by term, and is none where enrollment.csv has no row.
+pub data Course { name: Text, title: Int, rules: SmallCourse, students: List<Int?> }
+
+// `copies[title][edition]` has every copy that the school owns.
+pub data RandomSchool {
+  today: Int,
+  terms: List<Term>,
+  copies: List<List<List<OneCopy>>>,
+  courses: List<Course>,
+}
+
+// Neither list is in alphabetical order. All titles use the same edition names and copy numbers.
+const title_names: List<Text> = ["Math", "Art, Volume 1", "Économie"]
+const edition_names: List<Text> = ["9th", "10th", "Revised", "1st"]
+
+pub fn book_name(title: Int, edition: Int) -> Text {
+  "{title_names[title]} ({edition_names[edition]})"
+}
+
+pub fn date(day: Int) -> Date {
+  Date.of(2027, 12, 25)?.plus_days(day) else panic("the day is out of range")
+}
+
+pub fn RandomSchool.new(edit rng: Rng) -> RandomSchool {
+  var terms = List<Term>(), free_day = 1
+  for at in 0..1 + rng.below(4) {
+    starts = free_day + rng.below(3)
+    free_day = starts + 1 + rng.below(2)
+    terms.push(Term { name: "Term {9 - at}", starts, ends: free_day - 1 })
+  }
+
+  copies = List.filled_by(1 + rng.below(3), _ => random_editions(edit rng, free_day))
+  courses = List.filled_by(1 + rng.below(9), at => {
+    title = rng.below(copies.size)
+    Course {
+      name: "Course {9 - at}",
+      title,
+      rules: random_rules(edit rng, copies[title].size),
+      students: List.filled_by(terms.size, _ => if rng.below(5) > 0 {
+        some(Int(rng.below(7)))
+      } else {
+        none
+      }),
+    }
+  })
+
+  RandomSchool { today: rng.below(terms[terms.size / 2].starts + 2), terms, copies, courses }
+}
+
+fn random_editions(edit rng: Rng, days: Int) -> List<List<OneCopy>> {
+  List.filled_by(min(1 + rng.below(6), model.edition_count), _ => {
+    List.filled_by(rng.below(10), _ => OneCopy {
+      is_damaged: rng.below(6) == 0,
+      due: if rng.below(3) == 0 { some(Int(rng.below(days))) } else { none },
+    })
+  })
+}
+
+fn random_rules(edit rng: Rng, edition_count: Int) -> SmallCourse {
+  SmallCourse {
+    students: 0,
+    required: rng.below(edition_count),
+    accepts: arrays.map([0, 1, 2, 3], edition => edition < edition_count and rng.below(2) == 0),
+  }
+}
+
+// Rows are shuffled wherever their order means nothing, and names are respelled where they refer to
+// another file's.
+pub fn RandomSchool.files(self, edit rng: Rng) -> List<sheets.Sheet> {
+  var books = "", loans = List<Text>(), damaged = List<Text>()
+  for edition in 0..model.edition_count {
+    for title, editions in @copies {
+      copies = editions.get(edition) else continue
+      books.add("\"{title_names[title]}\",{edition_names[edition]},{copies.size}\n")
+      for number, each in copies {
+        row = "{book_cells(edit rng, title, edition)},{respelled(edit rng, "n{number}")}"
+        if each.due is some(day) { loans.push("{row},{date(day)}") }
+        if each.is_damaged { damaged.append(List.filled(1 + rng.below(2), row)) }
+      }
+    }
+  }
+
+  var courses = "", enrollment = List<Text>()
+  for course in @courses {
+    var accepted = List<Text>()
+    for edition, is_accepted in course.rules.accepts {
+      if is_accepted { accepted.push(respelled(edit rng, edition_names[edition])) }
+    }
+
+    book = book_cells(edit rng, course.title, course.rules.required)
+    courses.add("{course.name},{book},{shuffled(edit rng, accepted, ";")}\n")
+    for at, term in @terms {
+      students = course.students[at] else continue
+      enrollment.push(
+        "{respelled(edit rng, term.name)},{respelled(edit rng, course.name)},{students}"
+      )
+    }
+  }
+
+  terms = @terms.map(term => "{term.name},{date(term.starts)},{date(term.ends)}")
+  files = samples.files(
+    books,
+    courses,
+    shuffled(edit rng, enrollment, "\n"),
+    shuffled(edit rng, loans, "\n"),
+    shuffled(edit rng, damaged, "\n"),
+    shuffled(edit rng, terms, "\n"),
+  )
+  [files.books, files.loans, files.damaged, files.terms, files.courses, files.enrollment]
+}
+
+fn book_cells(edit rng: Rng, title: Int, edition: Int) -> Text {
+  "\"{respelled(edit rng, title_names[title])}\",{respelled(edit rng, edition_names[edition])}"
+}
+
+fn respelled(edit rng: Rng, name: Str) -> Text {
+  if rng.below(3) == 0 { " {name.upper_ascii()} " } else { name }
+}
+
+fn shuffled(edit rng: Rng, take parts: List<Text>, separator: Str) -> Text {
+  rng.shuffle(edit parts)
+  parts.join(separator)
+}
+
+// The copies that are owned, damaged, overdue, due too late and available, in that order.
+pub fn RandomSchool.stock_row(self, title: Int, edition: Int, term: Int) -> List<Int> {
+  copies = @copies[title][edition]
+  usable = copies.filter(each => not each.is_damaged)
+  due_days = usable.filter_map(each => each.due)
+  overdue = due_days.count(day => day < @today)
+  too_late = due_days.count(day => day >= @terms[term].starts)
+  [copies.size, copies.size - usable.size, overdue, too_late, usable.size - overdue - too_late]
+}
+
+pub fn RandomSchool.stock(self, title: Int, term: Int) -> List<Size> {
+  List.filled_by(@copies[title].size, edition => Size(@stock_row(title, edition, term)[4]))
+}
+
+// The courses that use a title, in the order of courses.csv.
+pub fn RandomSchool.users(self, title: Int) -> List<Course> {
+  @courses.filter(course => course.title == title)
+}
+
+pub fn Course.in_term(self, term: Int) -> SmallCourse {
+  SmallCourse { ..@rules, students: @students[term] else 0 }
+}
+
+test "a stock row has one reason for each copy that doesn't count" {
+  copies: List<OneCopy> = [
+    OneCopy { is_damaged: true, due: 0 },
+    OneCopy { is_damaged: false, due: 0 },
+    OneCopy { is_damaged: false, due: 1 },
+    OneCopy { is_damaged: false, due: 2 },
+  ]
+  terms: List<Term> = [Term { name: "Fall", starts: 2, ends: 2 }]
+  expect RandomSchool { today: 1, terms, copies: [[copies]], courses: [] }.stock_row(0, 0, 0)
+    == [4, 1, 1, 1, 1]
+}
