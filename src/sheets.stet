@@ -25,7 +25,8 @@ pub fn Sheet.rows<T: csv.Csv + Owned>(self) -> List<(Place, T)> {
 fn Sheet.at(self, line: Int) -> Place { Place { file: @name, line } }
 
 fn decode<T: csv.Csv + Owned>(sheet: Sheet) -> List<(Place, T)> {
-  var reader = csv.named_reader(sheet.text, ',')
+  text = with_blank_lines_emptied(sheet.text)
+  var reader = csv.named_reader(text, ',')
   reader.rename_columns(name => unicode.name_key(name).replace(" ", "_"))
   columns = csv.column_names<T>()
   if not columns.all(column => reader.names.has(column)) {
@@ -39,4 +40,12 @@ fn decode<T: csv.Csv + Owned>(sheet: Sheet) -> List<(Place, T)> {
   }
 
   rows
+}
+
+// The reader skips an empty line, but refuses a blank one that has too few or too many commas.
+fn with_blank_lines_emptied(text: Str) -> Text {
+  lines = text.trim_prefix("\u{feff}").split('\n')
+  lines
+    .map(line => if line.bytes.all(byte => byte == ',' or byte.is_space()) { "" } else { line })
+    .join("\n")
 }

@@ -17,6 +17,18 @@ test "a spreadsheet's export is read as it is" {
   ]
 }
 
+test "a blank row is ignored, wherever it is and however many cells it has" {
+  blank = each("", " ", "\t\r", ",", ",,", " , ,,,")
+  rows = read("{each("", "\u{feff}")}{blank}\nfull_name,copies,due\n{blank}\nArt,7,\n{blank}")
+  expect rows
+    == [(Place { file: "a.csv", line: 4 }, Row { full_name: "Art", copies: 7, due: none })]
+}
+
+test "a column that's named twice is refused, and neither is picked" {
+  expect complaint("full_name,copies,due,{each("copies", " Copies")}\nArt,1,,2\n")
+    == "1: two columns have the same name"
+}
+
 test "the columns are needed even if there are no rows" {
   expect complaint(each("", "full_name,copies\n", "Art,1,\n"))
     == "1: the first line has to name the columns full_name, copies, due"
@@ -32,6 +44,7 @@ test "a bad cell or row is refused with its line" {
     ("Art,,", "column copies: is empty, but must be a whole number"),
     ("Art,1,2027-02-30", "column due: must be a date, such as 2026-01-02"),
     ("Art,1,9/1/27", "column due: must be a date, such as 2026-01-02"),
+    ("Art,1,600,", "a row has a different number of cells than the header"),
     ("Art,1", "a row has a different number of cells than the header"),
     ("\"Art,1,", "a quote isn't closed"),
   )
