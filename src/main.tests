@@ -61,6 +61,55 @@ test "a mistake in a file is all that's printed" with scenarios {
   })
 }
 
+// Each row is a mistake in any random school, wherever it's put.
+const bad_rows: List<(Text, Text)> = [
+  ("books.csv", "Math,2nd,many"),
+  ("books.csv", " ,2nd,5"),
+  ("loans.csv", "Latin,9th,x,2028-01-01"),
+  ("loans.csv", "Math,9th,x,"),
+  ("damaged.csv", "Math,2nd,x"),
+  ("damaged.csv", "Math,9th"),
+  ("terms.csv", "Summer,2029-06-02,2029-06-01"),
+  ("terms.csv", "Summer,2029-02-29,2029-06-01"),
+  ("courses.csv", "Sums,Latin,9th,"),
+  ("courses.csv", "Sums,Math,9th,9th;2nd"),
+  ("enrollment.csv", "Summer,Course 9,5"),
+  ("enrollment.csv", "Term 9,Sums,5"),
+]
+
+fn expect_refusal(files: [Sheet], file: Str, line: Int) {
+  scenarios.run(main, autostart: false, () => {
+    for sheet in files { write_file("school/{sheet.name}", sheet.text) }
+    result = run_command("school --today 2027-06-15")
+    expect result.exit_code == 1 and result.stdout == ""
+    expect result.stderr.starts_with("textbooks: {file}, line {line}: ")
+  })
+}
+
+test "a bad row anywhere stops the forecast, and its line is named" (seed: u64) with scenarios {
+  var rng = random.new(seed)
+  var files = RandomSchool(edit rng).files(edit rng)
+  (name, row) = bad_rows[rng.below(bad_rows.size)]
+  edit sheet = files.first_where(each => each.name == name) else panic("there's no such file")
+  var lines = sheet.text.lines().map(line => copy line)
+  at = 1 + rng.below(lines.size)
+  lines.insert(at, row)
+  sheet.text = lines.join("\n")
+  expect_refusal(files, name, at + 1)
+}
+
+test "so does any repeated row, except in damaged.csv" (seed: u64) with scenarios {
+  var rng = random.new(seed)
+  var files = RandomSchool(edit rng).files(edit rng)
+  strict = files.filter(each => each.name != "damaged.csv" and each.text.lines().size > 1)
+  chosen = strict[rng.below(strict.size)]
+  lines = chosen.text.lines()
+  repeated = lines[1 + rng.below(lines.size - 1)].upper_ascii()
+  edit sheet = files.first_where(each => each.name == chosen.name) else panic("it came from there")
+  sheet.text = "{lines.join("\n")}\n{repeated}"
+  expect_refusal(files, chosen.name, lines.size + 1)
+}
+
 test "it's an error if every term has begun" with scenarios {
   with_example(() => {
     expect run_command("school --today 2028-01-11") == CommandResult {
