@@ -51,6 +51,15 @@ test "without --today, the date is the clock's" with scenarios {
   })
 }
 
+// The simulated clock starts just after 09:00 UTC on 2027-03-01.
+test "today's date is the local one" with scenarios {
+  (zone_rule, today) = each(("WEST9", "03-01"), ("WEST10", "02-28"), ("EAST-14", "03-01"))
+  with_example(() => {
+    expect run_command("TZ={zone_rule} school").stdout
+      .starts_with("Textbook forecast as of 2027-{today}\n")
+  })
+}
+
 test "a mistake in a file is all that's printed" with scenarios {
   with_example(() => {
     write_file("school/enrollment.csv", "term,course,students\nFall 2027,Latin,5")

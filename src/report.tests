@@ -92,6 +92,20 @@ test "the whole order adds up the terms'" {
   expect text.ends_with("Order 3 copies in all:\n  Book       Copies\n  Art (1st)       3\n")
 }
 
+test "the largest counts add up, and are written with commas" {
+  files = samples.files(
+    "Art,1st,1000",
+    "Drawing,Art,1st,\nPainting,Art,1st,",
+    "Fall,Drawing,4294967295\nFall,Painting,4294967295",
+  )
+  text = report_on("2027-06-15", files)
+  expect text.contains("Students without a book: 8,589,933,590 of 8,589,934,590\n")
+  expect text.contains("  Drawing   Art (1st)  4,294,967,295   4,294,966,795\n")
+  expect text.ends_with(
+    "Order 8,589,933,590 copies in all:\n  Book              Copies\n  Art (1st)  8,589,933,590\n"
+  )
+}
+
 test "a name can't send escapes to the terminal" {
   files = samples.files(
     "A\u{1b}[2J,1st,0",

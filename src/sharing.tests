@@ -95,3 +95,16 @@ test "and that holds when copies are tight" (seed: u64) {
     expect_fewest_substitutes(List.filled_by(4, _ => Size(rng.below(7))), courses)
   }
 }
+
+// `share_out` checks its own answer, so this looks for a check that fails or a search that crawls.
+test "many editions, with tiny and huge numbers mixed, are shared at once" (seed: u64) {
+  var rng = random.new(seed)
+  stock = List.filled_by(8, _ => Size(tiny_or_huge(edit rng)))
+  demands = List.filled_by(8, _ => {
+    course(tiny_or_huge(edit rng), rng.below(8), List.filled_by(3, _ => Size(rng.below(8))))
+  })
+
+  expect share_out(stock, demands).shortage() == least_shortage(stock, demands)
+}
+
+fn tiny_or_huge(edit rng: random.Rng) -> u32 { u32(rng.below(3) * 2_000_000_000 + rng.below(3)) }

@@ -22,5 +22,12 @@ code=0
 [ "$code" = 2 ]
 expect_text err 'no such file or folder'
 
+if [ -w /dev/full ]; then
+  code=0
+  "$PROGRAM" school > /dev/full 2> err || code=$?
+  [ "$code" = 3 ]
+  expect_text err 'the report is incomplete'
+fi
+
 "$PROGRAM" --help > out
 expect_text out 'enrollment.csv'
