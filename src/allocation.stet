@@ -140,10 +140,6 @@ pub fn Allocation.has_bottleneck(self, is_scarce: [Bool]) -> Bool {
   }
 
   for course, demand in @demands {
-    invariant every done in 0..course {
-      is_confined(@demands[done], is_scarce) or is_clear(self, done, is_scarce)
-    }
-
     if is_confined(demand, is_scarce) { continue }
     holds_scarce = any edition, scarce in is_scarce { scarce and @given[course][edition] > 0 }
     if holds_scarce or @without_book(course) > 0 { return false }

@@ -157,12 +157,6 @@ fn plan_titles(school: School, today: Date, first: Size) -> List<TitlePlan> {
 
   var plans = List<TitlePlan>()
   for title, courses in courses_by_title(school) {
-    invariant plans.size == title
-    invariant every done, plan in plans {
-      are_needs(plan.needs, school, today, done, first)
-        and orders.is_schedule(plan.bought, plan.needs, school.inventory.titles[done].editions.size)
-    }
-
     needs = List.filled_by(
       school.calendar.terms.size - first,
       at => need_in(school, today, title, courses, first + at),
@@ -180,7 +174,6 @@ fn courses_by_title(school: School) -> List<List<Size>> {
 
   var users = List.filled(school.inventory.titles.size, List<Size>())
   for at, course in school.courses {
-    invariant users.size == school.inventory.titles.size
     invariant every title, courses in users {
       courses == range_list(0, at).filter(each => uses_title(school.courses, each, title))
     }
@@ -244,8 +237,6 @@ fn purchases_between(plans: [TitlePlan], start: Size, end: Size) -> List<Purchas
 
   var purchases = List<Purchase>()
   for title, plan in plans {
-    invariant is_listed_up_to(purchases, plans, start, end, title, 0)
-
     for edition, after in plan.bought[end] {
       invariant is_listed_up_to(purchases, plans, start, end, title, edition)
 

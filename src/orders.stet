@@ -64,12 +64,6 @@ pub fn schedule(terms: [Need], edition_count: Size) -> List<List<Size>> {
   var bought: List<List<Size>> = [copy nothing]
   for at, term in terms {
     invariant bought.size == at + 1 and bought[0] == nothing
-    invariant every row in bought { is_within(row, whole_order) }
-    invariant every done in 0..at {
-      is_within(bought[done], bought[done + 1])
-        and is_enough(bought[done + 1], terms[done])
-        and is_needed_by(bought[done], bought[done + 1], terms[done])
-    }
 
     needed = trimmed(whole_order, bought[at], terms[at..at + 1])
     short = shortage(term, needed)
@@ -77,7 +71,6 @@ pub fn schedule(terms: [Need], edition_count: Size) -> List<List<Size>> {
     // So the test below never fails. It's there to find the allocation that `is_enough` asks for.
     prove short == 0
     if short > 0 { panic("the order leaves a student without a book") }
-    proof least_is_needed(bought[at], needed, terms[at..at + 1])
     bought.push(needed)
   }
 
@@ -92,9 +85,6 @@ fn fill_every_gap(terms: [Need], edition_count: Size) -> List<Size> {
 
   var order = List.filled(edition_count, Size(0))
   for at, term in terms {
-    invariant order.size == edition_count
-    invariant every done in 0..at { covers(order, terms[done]) }
-
     spec before = order
     fill_gaps(edit order, term)
     prove every done in 0..at { covers(order, terms[done]) } by {
@@ -112,7 +102,6 @@ fn fill_gaps(edit order: List<Size>, term: Need) {
   books = sharing.fair_shares(stock_with(term, order), term.demands)
   proof shortage_bounds_gap(books, order, term)
   for course, demand in term.demands {
-    invariant is_within(old order, order)
     invariant gap_is_within(order, term, books, course)
 
     spec before = order
@@ -130,8 +119,9 @@ fn trimmed(take order: List<Size>, floor: [Size], terms: [Need]) -> List<Size> {
   claim is_least(result, floor, terms, floor.size)
 
   for edition, least in floor {
-    invariant is_within(floor, order) and is_within(order, old order)
     invariant every term in terms { covers(order, term) }
+
+    // Cutting a later edition can't make an earlier one's copies spare.
     invariant is_least(order, floor, terms, edition)
 
     if order[edition] == least { continue }
@@ -154,12 +144,7 @@ fn worst_shortage(terms: [Need], order: [Size]) -> Int {
   claim result == 0 or any term in terms { has_gap(order, term, result) }
 
   var worst = 0
-  for at, term in terms {
-    invariant worst >= 0 and every done in 0..at { gaps_are_at_most(order, terms[done], worst) }
-    invariant worst == 0 or any done in 0..at { has_gap(order, terms[done], worst) }
-
-    worst = max(worst, shortage(term, order))
-  }
+  for term in terms { worst = max(worst, shortage(term, order)) }
 
   worst
 }

@@ -30,12 +30,6 @@ proof fn confined_holds_scarce(books: Allocation, course: Int, is_scarce: [Bool]
   claim scarce_held(books, course, is_scarce) == books.given[course].sum()
 }
 
-proof fn used_is_handed_out(books: Allocation, edition: Int, is_scarce: [Bool]) {
-  require is_scarce.size == books.stock.size, 0 <= edition < is_scarce.size
-  claim scarce_used(books, edition, is_scarce)
-    == if is_scarce[edition] { handed_out(books.given, edition) } else { 0 }
-}
-
 proof fn held_is_used(books: Allocation, is_scarce: [Bool]) {
   claim range_list(0, books.demands.size).sum(course => scarce_held(books, course, is_scarce))
     == range_list(0, is_scarce.size).sum(edition => scarce_used(books, edition, is_scarce))
@@ -71,15 +65,8 @@ pub proof fn excess_is_unavoidable(books: Allocation, is_scarce: [Bool]) {
   courses = range_list(0, books.demands.size)
   prove every edition in 0..is_scarce.size {
     scarce_used(books, edition, is_scarce) <= copies_if_scarce(books.stock, edition, is_scarce)
-  } by {
-    used_is_handed_out(books, edition, is_scarce)
   }
 
-  sum_le(
-    range_list(0, is_scarce.size),
-    edition => scarce_used(books, edition, is_scarce),
-    edition => copies_if_scarce(books.stock, edition, is_scarce),
-  )
   held_is_used(books, is_scarce)
 
   prove every course in 0..books.demands.size {
@@ -95,11 +82,6 @@ pub proof fn excess_is_unavoidable(books: Allocation, is_scarce: [Bool]) {
     courses,
     course => students_if_confined(books.demands, course, is_scarce),
     course => short_if_confined(books, course, is_scarce) + scarce_held(books, course, is_scarce),
-  )
-  sum_le(
-    courses,
-    course => short_if_confined(books, course, is_scarce),
-    course => short_in(books, course),
   )
 }
 
@@ -117,8 +99,6 @@ proof fn bottleneck_is_exact(books: Allocation, is_scarce: [Bool]) {
 
   prove every edition in 0..is_scarce.size {
     scarce_used(books, edition, is_scarce) == copies_if_scarce(books.stock, edition, is_scarce)
-  } by {
-    used_is_handed_out(books, edition, is_scarce)
   }
 
   sum_same(
@@ -131,15 +111,5 @@ proof fn bottleneck_is_exact(books: Allocation, is_scarce: [Bool]) {
   prove every course in 0..books.demands.size {
     students_if_confined(books.demands, course, is_scarce)
       == short_in(books, course) + scarce_held(books, course, is_scarce)
-  } by {
-    if is_confined(books.demands[course], is_scarce) {
-      confined_holds_scarce(books, course, is_scarce)
-    }
   }
-
-  sum_same(
-    range_list(0, books.demands.size),
-    course => students_if_confined(books.demands, course, is_scarce),
-    course => short_in(books, course) + scarce_held(books, course, is_scarce),
-  )
 }

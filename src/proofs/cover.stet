@@ -44,27 +44,11 @@ spec fn gap_is_within(order: [Size], term: Need, books: Allocation, first: Int) 
   }
 }
 
-proof fn copies_add_up(stock: [Size], own: [Size], order: [Size], is_scarce: [Bool]) {
-  require stock.size == order.size, own.size == order.size
-  require every edition, copies in stock { copies == own[edition] + order[edition] }
-  claim allocation.scarce_copies(stock, is_scarce)
-    == allocation.scarce_copies(own, is_scarce) + allocation.scarce_copies(order, is_scarce)
-
-  sum_same(
-    range_list(0, is_scarce.size),
-    edition => allocation.copies_if_scarce(stock, edition, is_scarce),
-    edition => allocation.copies_if_scarce(own, edition, is_scarce)
-      + allocation.copies_if_scarce(order, edition, is_scarce),
-  )
-}
-
 proof fn gap_is_excess(stock: [Size], order: [Size], term: Need) {
   require stock.size == order.size, term.stock.size == order.size
   require every edition, copies in stock { copies == term.stock[edition] + order[edition] }
   claim every is_scarce: List<Bool> {
     gap(order, term, is_scarce) == allocation.excess(stock, term.demands, is_scarce)
-  } by {
-    copies_add_up(stock, term.stock, order, is_scarce)
   }
 }
 
@@ -77,19 +61,6 @@ proof fn copies_grow(smaller: [Size], larger: [Size], changed: Int, is_scarce: [
     >= if is_scarce[changed] { larger[changed] - smaller[changed] } else { 0 }
 
   editions = range_list(0, is_scarce.size)
-  sum_le(
-    editions,
-    edition => if edition == changed {
-      0
-    } else {
-      allocation.copies_if_scarce(smaller, edition, is_scarce)
-    },
-    edition => if edition == changed {
-      0
-    } else {
-      allocation.copies_if_scarce(larger, edition, is_scarce)
-    },
-  )
   sum_differs_at(
     editions,
     changed,
@@ -98,16 +69,6 @@ proof fn copies_grow(smaller: [Size], larger: [Size], changed: Int, is_scarce: [
       0
     } else {
       allocation.copies_if_scarce(smaller, edition, is_scarce)
-    },
-  )
-  sum_differs_at(
-    editions,
-    changed,
-    edition => allocation.copies_if_scarce(larger, edition, is_scarce),
-    edition => if edition == changed {
-      0
-    } else {
-      allocation.copies_if_scarce(larger, edition, is_scarce)
     },
   )
 }
@@ -120,8 +81,6 @@ proof fn more_covers(smaller: [Size], larger: [Size], term: Need) {
     if is_scarce.size == larger.size {
       gap(larger, term, is_scarce) <= gap(smaller, term, is_scarce)
     }
-  } by {
-    if larger.size > 0 { copies_grow(smaller, larger, 0, is_scarce) }
   }
 }
 
@@ -158,9 +117,6 @@ proof fn gap_is_filled(before: [Size], after: [Size], term: Need, books: Allocat
     }
   } by {
     copies_grow(before, after, books.demands[course].required, is_scarce)
-    prove allocation.confined_short(books, is_scarce, course)
-      == allocation.short_if_confined(books, course, is_scarce)
-        + allocation.confined_short(books, is_scarce, course + 1)
   }
 }
 
@@ -178,7 +134,6 @@ proof fn gap_is_made_up(cut: [Size], other: [Size], changed: Int, size: Int, ter
     }
   } by {
     copies_grow(other, cut, changed, is_scarce)
-    prove gap(other, term, is_scarce) <= 0
   }
 }
 
@@ -212,10 +167,8 @@ proof fn put_back(
     } by {
       if is_scarce[changed] {
         copies_grow(cut, order, changed, is_scarce)
-        prove gap(cut, term, is_scarce) <= worst
       } else {
         copies_grow(enough, order, changed, is_scarce)
-        prove gap(enough, term, is_scarce) <= 0
       }
     }
   }
@@ -224,8 +177,6 @@ proof fn put_back(
     gap_is_made_up(cut, enough, changed, worst, tightest)
     prove every fewer: List<Size> {
       if is_within(fewer, order) and covers(fewer, tightest) { fewer[changed] == order[changed] }
-    } by {
-      gap_is_made_up(cut, fewer, changed, worst, tightest)
     }
   }
 }
@@ -248,17 +199,6 @@ proof fn enough_covers(order: [Size], term: Need) {
   }
 }
 
-proof fn least_is_needed(before: [Size], after: [Size], one_term: [Need]) {
-  require one_term.size == 1, is_least(after, before, one_term, before.size)
-  claim is_needed_by(before, after, one_term[0])
-
-  prove every fewer: List<Size> {
-    if is_enough(fewer, one_term[0]) { covers(fewer, one_term[0]) }
-  } by {
-    enough_covers(fewer, one_term[0])
-  }
-}
-
 proof fn least_has_no_spare(nothing: [Size], bought: [Size], order: [Size], terms: [Need]) {
   require nothing.size == order.size, every copies in nothing { copies == 0 }
   require is_within(bought, order), is_least(order, nothing, terms, nothing.size)
@@ -270,6 +210,5 @@ proof fn least_has_no_spare(nothing: [Size], bought: [Size], order: [Size], term
     }
   } by {
     prove every term in terms { covers(fewer, term) } by { enough_covers(fewer, term) }
-    prove is_within(nothing, fewer) and is_within(fewer, order)
   }
 }

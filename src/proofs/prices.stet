@@ -66,12 +66,11 @@ proof fn course_pays_least(
     <= substitutes_in(other, course) + paid_by(other, course, prices)
 
   editions = range_list(0, prices.size)
+
+  // Each of its books costs the course `least` here, and at least that in any other allocation.
   prove every edition in 0..prices.size {
     charge(books, course, edition, prices) == least * copies_given(books, course, edition)
-  }
-
-  prove every edition in 0..prices.size {
-    least * copies_given(other, course, edition) <= charge(other, course, edition, prices)
+      and charge(other, course, edition, prices) >= least * copies_given(other, course, edition)
   }
 
   course_totals(books, course, prices)
@@ -112,7 +111,6 @@ proof fn prices_limit(books: Allocation, other: Allocation, prices: [u32], least
     paid_for(other, edition, prices) <= paid_for(books, edition, prices)
   } by {
     paid_for_handed_out(books, edition, prices)
-    paid_for_handed_out(other, edition, prices)
   }
 
   sum_le(

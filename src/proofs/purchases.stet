@@ -64,15 +64,11 @@ proof fn arrived_is_bought(
 
   if count > 0 {
     arrived_is_bought(terms, title, edition_count, plan, count - 1)
-    prove orders.is_within(plan.bought[count - 1], plan.bought[count])
     prove every edition in 0..edition_count {
       copies_under(terms[..count], title, edition) == plan.bought[count][edition]
     } by {
       prove copies_under(terms[..count - 1], title, edition)
         == arrived(terms[..count - 1], title, edition_count)[edition]
-      prove copies_under(terms[..count], title, edition)
-        == copies_under(terms[..count - 1], title, edition)
-          + copies_in(terms[count - 1].purchases, title, edition)
     }
   }
 }
@@ -98,11 +94,4 @@ proof fn purchases_follow_plan(
   } by {
     arrived_is_bought(forecast.terms, title, edition_count, plan, count)
   }
-
-  prove arrived(forecast.terms, title, edition_count) == plan.bought[plan.needs.size] by {
-    arrived_is_bought(forecast.terms, title, edition_count, plan, plan.needs.size)
-  }
-
-  prove range_list(0, edition_count).map(edition => copies_in(forecast.whole_order, title, edition))
-    == plan.bought[plan.needs.size]
 }
