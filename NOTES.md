@@ -24,5 +24,6 @@
 - A loan that's due today isn't overdue, and a term that starts today is still forecast.
 - It's an error if no term is left to forecast, so that an old file can't read as "nothing to order".
 - In the stock table a copy has one reason for not counting: damaged comes first, then overdue, then due too late.
+- Substitutes are counted over the whole title, so one course may give up its edition if two others then keep theirs. Among equally good ways, they aren't spread evenly over the courses.
 - A student who lacks books in two courses counts twice.
 - Only the first mistake in the files is reported.
