@@ -96,6 +96,20 @@ test "and that holds when copies are tight" (seed: u64) {
   }
 }
 
+// Unless large batches are swapped first, one copy goes back and forth here millions of times.
+test "a course with one student doesn't slow the swapping of huge ones" {
+  many = u32(1_000_000_000)
+  demands = [
+    course(many, 8, [2, 6]),
+    course(many, 8, [2, 5]),
+    course(1, 2, [8, 3]),
+    course(2 * many, 3, [8]),
+    course(many + 1, 2, [7, 3, 6]),
+  ]
+  huge = Size(many)
+  expect share_out([2 * huge, 1, 1, huge, 1, huge, huge, 1, huge], demands).shortage() == many
+}
+
 // `share_out` checks its own answer, so this looks for a check that fails or a search that crawls.
 test "many editions, with tiny and huge numbers mixed, are shared at once" (seed: u64) {
   var rng = random.new(seed)
