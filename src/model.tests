@@ -1,4 +1,5 @@
 // Small generated schools with one title, and a slow model of them that's written from the spec.
+import random { Rng }
 import ./allocation { Demand }
 
 pub const edition_count = 4
@@ -17,6 +18,13 @@ pub fn SmallCourse.demand(self) -> Demand {
   }
 
   Demand { students: u32(@students), required: @required, also_accepts }
+}
+
+// Accepts about half of the first `count` editions.
+pub fn random_accepts(edit rng: Rng, count: Int) -> [Bool; 4] {
+  var accepts = [false; 4]
+  for edition in 0..count { accepts[edition] = rng.below(2) == 0 }
+  accepts
 }
 
 pub fn sizes(numbers: [Few]) -> List<Size> { numbers.map(number => Size(number)) }

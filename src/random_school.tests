@@ -1,6 +1,5 @@
 // A random school with several titles and terms, its files, and the plain facts about it. Dates
 // are days in one fortnight, so that loans, terms and today often fall on the same one.
-import arrays
 import random { Rng }
 import time { Date }
 import ./model { SmallCourse }
@@ -72,7 +71,7 @@ fn random_rules(edit rng: Rng, edition_count: Int) -> SmallCourse {
   SmallCourse {
     students: 0,
     required: rng.below(edition_count),
-    accepts: arrays.map([0, 1, 2, 3], edition => edition < edition_count and rng.below(2) == 0),
+    accepts: model.random_accepts(edit rng, edition_count),
   }
 }
 

@@ -1,4 +1,3 @@
-import arrays
 import random
 import ./model { Few, SmallCourses }
 
@@ -89,7 +88,7 @@ test "and that holds when copies are tight" (seed: u64) {
     courses = List.filled_by(5, _ => model.SmallCourse {
       students: 1 + rng.below(4),
       required: rng.below(4),
-      accepts: arrays.map([0; 4], _ => rng.below(2) == 0),
+      accepts: model.random_accepts(edit rng, 4),
     })
 
     expect_fewest_substitutes(List.filled_by(4, _ => Size(rng.below(7))), courses)
