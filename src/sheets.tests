@@ -24,6 +24,18 @@ test "a blank row is ignored, wherever it is and however many cells it has" {
     == [(Place { file: "a.csv", line: 4 }, Row { full_name: "Art", copies: 7, due: none })]
 }
 
+test "a blank row is ignored if its cells are quoted" {
+  rows = read("\"\",\"\",\"\"\nfull_name,copies,due\n\"\"\nArt,7,\n")
+  expect rows
+    == [(Place { file: "a.csv", line: 4 }, Row { full_name: "Art", copies: 7, due: none })]
+}
+
+test "extra columns are ignored if they have the same name" {
+  rows = read("full_name,copies,due,{each("notes,notes", "Notes,notes", " , ")}\nArt,7,,,\n")
+  expect rows
+    == [(Place { file: "a.csv", line: 2 }, Row { full_name: "Art", copies: 7, due: none })]
+}
+
 test "a column that's named twice is refused, and neither is picked" {
   expect complaint("full_name,copies,due,{each("copies", " Copies")}\nArt,1,,2\n")
     == "1: two columns have the same name"
