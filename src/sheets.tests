@@ -1,7 +1,7 @@
-import time { Date }
+import random
+import ./random_sheet { RandomSheet, Row }
 
-data Row { full_name: Name, copies: u32, due: Date? }
-Row is csv.Csv
+const extra_headings: List<Text> = ["notes", "notes", "Notes", "shelf", "", "", " ", " "]
 
 fn read(text: Str) -> List<(Place, Row)> { Sheet { name: "a.csv", text }.rows<Row>() }
 
@@ -15,6 +15,15 @@ test "a spreadsheet's export is read as it is" {
   expect rows == [
     (Place { file: "a.csv", line: 3 }, Row { full_name: "Art, Volume 1", copies: 7, due: none }),
   ]
+}
+
+test "the records and their lines are the same in any layout" (seed: u64) {
+  var rng = random.new(seed)
+  sheet = RandomSheet(edit rng, extra_headings)
+  file = sheet.write(edit rng)
+  rows = read(file.text)
+  expect rows.map(row => row.1) == sheet.records
+  expect rows.map(row => row.0.line) == file.lines[1..]
 }
 
 test "a blank row is ignored, wherever it is and however many cells it has" {
