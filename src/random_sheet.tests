@@ -63,9 +63,11 @@ pub fn RandomSheet.write(self, edit rng: Rng) -> Written {
 }
 
 fn row_text(edit rng: Rng, cells: [Text]) -> Text {
-  cells.map(cell => if cell.has(',') or cell.has('"') or cell.has('\n') or rng.below(3) == 0 {
-    "\"{cell.replace("\"", "\"\"")}\""
-  } else {
-    "{cell}"
-  }).join(",")
+  cells
+    .map(cell => if cell.has(',') or cell.has('"') or cell.has('\n') or rng.below(3) == 0 {
+      "\"{cell.replace("\"", "\"\"")}\""
+    } else {
+      "{cell}"
+    })
+    .join(",")
 }

@@ -10,42 +10,70 @@ pub type Name = Text where not unicode.trim(it).is_empty(), "can't be blank"
 
 pub fn Place.mistake(self, take message: Text) -> Mistake { Mistake { place: self, message } }
 
+// A row's cells as they're written, in all of the file's columns.
+data RawRow { place: Place, cells: List<Text> }
+
 // Columns are found by name, in any case and order. Other columns and blank rows are ignored.
 pub fn Sheet.rows<T: csv.Csv + Owned>(self) -> List<(Place, T)> {
-  decode<T>(self) catch e {
-    fail match e {
-      Mistake(mistake) => mistake
-      csv.ParseError(bad) => @at(bad.line).mistake("{bad.kind.message()}")
-      csv.RecordError(bad) if bad.column.is_empty() => @at(bad.line).mistake("{bad.message}")
-      csv.RecordError(bad) => @at(bad.line).mistake("column {bad.column}: {bad.message}")
-    }
-  }
-}
-
-fn Sheet.at(self, line: Int) -> Place { Place { file: @name, line } }
-
-fn decode<T: csv.Csv + Owned>(sheet: Sheet) -> List<(Place, T)> {
-  text = with_blank_lines_emptied(sheet.text)
-  var reader = csv.named_reader(text, ',')
-  reader.rename_columns(name => unicode.name_key(name).replace(" ", "_"))
-  columns = csv.column_names<T>()
-  if not columns.all(column => reader.names.has(column)) {
-    fail sheet.at(1).mistake("the first line has to name the columns {columns.join(", ")}")
-  }
+  // The reader would refuse a blank last line that ends with a lone CR.
+  var reader = csv.reader(@text.trim_end(), ',')
+  header = @next_row(edit reader) else RawRow { place: @at(1), cells: [] }
+  positions = header.find_columns(csv.column_names<T>())
 
   var rows = List<(Place, T)>()
-  while reader.next() {
-    if reader.row.all(cell => cell.is_blank()) { continue }
-    rows.push((sheet.at(reader.line), reader.decode<T>(csv.RecordOptions { trim_cells: true })))
+  while @next_row(edit reader) is some(row) {
+    row.check_fit(header)
+    rows.push((row.place, row.decode<T>(positions)))
   }
 
   rows
 }
 
-// The reader skips an empty line, but refuses a blank one that has too few or too many commas.
-fn with_blank_lines_emptied(text: Str) -> Text {
-  lines = text.trim_prefix("\u{feff}").split('\n')
-  lines
-    .map(line => if line.bytes.all(byte => byte == ',' or byte.is_space()) { "" } else { line })
-    .join("\n")
+fn Sheet.at(self, line: Int) -> Place { Place { file: @name, line } }
+
+// Skips the rows that are blank.
+fn Sheet.next_row(self, edit reader: csv.Reader) -> RawRow? {
+  loop {
+    has_row = reader.next() catch bad { fail @at(bad.line).mistake("{bad.kind.message()}") }
+    if not has_row { return none }
+    if not reader.row.all(cell => cell.is_blank()) {
+      return RawRow { place: @at(reader.line), cells: reader.row }
+    }
+  }
+}
+
+// Returns the position of each of these columns in a header.
+fn RawRow.find_columns(self, columns: [Text]) -> List<Size> {
+  names = @cells.map(name => unicode.name_key(name).replace(" ", "_"))
+  columns.map(column => {
+    if names.count(name => name == column) > 1 {
+      fail @place.mistake("two columns have the same name")
+    }
+
+    names.find(column) else fail Place { ..@place, line: 1 }.mistake(
+      "the first line has to name the columns {columns.join(", ")}"
+    )
+  })
+}
+
+fn RawRow.check_fit(self, header: RawRow) {
+  if @cells.size != header.cells.size {
+    fail @place.mistake("a row has a different number of cells than the header")
+  }
+}
+
+// The csv module only decodes text, so it's given a file with just this row and T's columns.
+fn RawRow.decode<T: csv.Csv + Owned>(self, positions: [Size]) -> T {
+  var text = ""
+  csv.add_exact_row(edit text, csv.column_names<T>(), ',')
+  csv.add_exact_row(edit text, positions.map(at => copy @cells[at]), ',')
+  var records = csv.decode<T>(text, ',', csv.RecordOptions { trim_cells: true }) catch e {
+    fail match e {
+      csv.ParseError(_) => panic("the csv module can read what it wrote")
+      csv.RecordError(bad) if bad.column.is_empty() => @place.mistake("{bad.message}")
+      csv.RecordError(bad) => @place.mistake("column {bad.column}: {bad.message}")
+    }
+  }
+
+  records.pop() else panic("there's one row")
 }
