@@ -70,6 +70,20 @@ test "a mistake in a file is all that's printed" with scenarios {
   })
 }
 
+test "a comma in a cell isn't hidden by a spare last column" with scenarios {
+  (name, text) = each(
+    ("enrollment.csv", "term,course,students,\nFall 2027,Biology,1,600"),
+    ("courses.csv", "course,title,edition,also_accepts,\nBiology,Biology,5th,5th,4th"),
+  )
+  with_example(() => {
+    write_file("school/{name}", text)
+    expect run_command("school --today 2027-06-15") == CommandResult {
+      exit_code: 1,
+      stderr: "textbooks: {name}, line 2: a cell is in a column with no name. Look for a stray comma, or name the column\n",
+    }
+  })
+}
+
 // Each row is a mistake in any random school, wherever it's put.
 const bad_rows: List<(Text, Text)> = [
   ("books.csv", "Math,2nd,many"),
