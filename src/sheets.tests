@@ -71,3 +71,20 @@ test "a bad cell or row is refused with its line" {
   )
   expect complaint("full_name,copies,due\n{row}\n") == "2: {message}"
 }
+
+// A person who types a row may leave off an empty last cell, so the row can still be the right
+// size. Here no extra column has a name, since one that has could well hold the rest of the cell.
+test "a cell that's split by a comma is never read as its first part" (seed: u64) {
+  var rng = random.new(seed)
+  var sheet = RandomSheet(edit rng, ["", "", " "])
+  at = 1 + rng.below(sheet.records.size)
+  edit cells = sheet.grid[at]
+  cell = rng.choice(cells.filter(each => each.size > 1)) else panic("a name is longer than that")
+  column = cells.find(cell) else panic("it came from there")
+  cells[column] = cell[..1]
+  cells.insert(column + 1, cell[1..])
+  if cells.last() == "" { _ = cells.pop() }
+
+  file = sheet.write(edit rng)
+  expect complaint(file.text).starts_with("{file.lines[at]}: ")
+}
