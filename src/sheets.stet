@@ -60,6 +60,19 @@ fn RawRow.check_fit(self, header: RawRow) {
   if @cells.size != header.cells.size {
     fail @place.mistake("a row has a different number of cells than the header")
   }
+
+  // A stray comma, as in 1,600, pushes cells to the right. So nothing gets into the columns before
+  // the first named one, where an export may number its rows.
+  var is_past_name = false
+  for at, name in header.cells {
+    if not name.is_blank() {
+      is_past_name = true
+    } else if is_past_name and not @cells[at].is_blank() {
+      fail @place.mistake(
+        "a cell is in a column with no name. Look for a stray comma, or name the column"
+      )
+    }
+  }
 }
 
 // The csv module only decodes text, so it's given a file with just this row and T's columns.

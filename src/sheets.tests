@@ -45,6 +45,11 @@ test "extra columns are ignored if they have the same name" {
     == [(Place { file: "a.csv", line: 2 }, Row { full_name: "Art", copies: 7, due: none })]
 }
 
+test "the rows may be numbered in a first column with no name" {
+  expect read(",full_name,copies,due\n1,Art,7,\n").map(row => row.1)
+    == [Row { full_name: "Art", copies: 7, due: none }]
+}
+
 test "a column that's named twice is refused, and neither is picked" {
   expect complaint("full_name,copies,due,{each("copies", " Copies")}\nArt,1,,2\n")
     == "1: two columns have the same name"
