@@ -84,6 +84,19 @@ test "a comma in a cell isn't hidden by a spare last column" with scenarios {
   })
 }
 
+test "ditto marks in a column of notes don't hide a damaged copy" with scenarios {
+  with_example(() => {
+    write_file(
+      "school/damaged.csv",
+      "title,edition,copy,notes\nBiology,5th,B-1,wet\nBiology,5th,B-2,\"\nBiology,5th,B-3,\"\n",
+    )
+    expect run_command("school --today 2027-06-15") == CommandResult {
+      exit_code: 1,
+      stderr: "textbooks: damaged.csv, line 3: a quote here takes in the next row. Remove it, or put the cell on one line\n",
+    }
+  })
+}
+
 // Each row is a mistake in any random school, wherever it's put.
 const bad_rows: List<(Text, Text)> = [
   ("books.csv", "Math,2nd,many"),
