@@ -93,3 +93,17 @@ test "a cell that's split by a comma is never read as its first part" (seed: u64
   file = sheet.write(edit rng)
   expect complaint(file.text).starts_with("{file.lines[at]}: ")
 }
+
+test "no row is lost between two stray quotes" (seed: u64) {
+  var rng = random.new(seed)
+  var grid = RandomSheet(edit rng, extra_headings).grid
+    .map(cells => cells.map(cell => cell.replace(",", "").replace("\"", "").replace("\n", "")))
+  first = rng.below(grid.size - 1)
+  last = first + 1 + rng.below(grid.size - first - 1)
+  opening = rng.below(grid[0].size)
+  closing = if first == 0 or rng.below(2) == 0 { opening } else { rng.below(grid[0].size) }
+  grid[first][opening].insert(0, "\"")
+  grid[last][closing].add("\"")
+
+  expect complaint(grid.map(cells => cells.join(",")).join("\n")).starts_with("{first + 1}: ")
+}
