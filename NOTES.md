@@ -19,6 +19,7 @@
 - Names match whatever their case and the spaces around them. Copy numbers are names too, so 007 and 7 are different copies.
 - Columns may come in any order. Extra columns and blank rows are ignored. Only an extra column's name may be repeated.
 - A column with no name has to be empty, unless it comes before all the named ones, as row numbers do.
+- A quoted cell may have several lines. It's refused if its first and last lines have enough commas to make two whole rows, since stray quotes look just like that.
 - A copy may be in damaged.csv more than once, and counts once. Any other repeated book, loan, term, course or enrollment is refused.
 - An edition can't have more copies on loan or damaged than are owned.
 - A count is a whole number from 0 to 4,294,967,295.

@@ -36,10 +36,29 @@ fn Sheet.next_row(self, edit reader: csv.Reader) -> RawRow? {
   loop {
     has_row = reader.next() catch bad { fail @at(bad.line).mistake("{bad.kind.message()}") }
     if not has_row { return none }
-    if not reader.row.all(cell => cell.is_blank()) {
-      return RawRow { place: @at(reader.line), cells: reader.row }
+    if reader.row.all(cell => cell.is_blank()) { continue }
+
+    place = @at(reader.line)
+    if has_hidden_row(reader.row) {
+      fail place.mistake(
+        "a quote here takes in the next row. Remove it, or put the cell on one line"
+      )
     }
+
+    return RawRow { place, cells: reader.row }
   }
+}
+
+// Two stray quotes, such as ditto marks, make one cell of all that's between them. That cell begins
+// with the rest of one row, and ends with the start of another.
+fn has_hidden_row(cells: [Text]) -> Bool {
+  for at, cell in cells {
+    (_, some(last_line)) = cell.cut_last('\n') else continue
+    (first_line, _) = cell.cut('\n')
+    if first_line.count(",") >= cells.size - 1 - at and last_line.count(",") >= at { return true }
+  }
+
+  false
 }
 
 // Returns the position of each of these columns in a header.
