@@ -61,6 +61,11 @@ test "the columns are needed even if there are no rows" {
   expect read("full_name,copies,due\n").is_empty()
 }
 
+test "a missing column is reported at the header's line" {
+  expect complaint(",,\n\nfull_name,copies\n")
+    == "3: the first line has to name the columns full_name, copies, due"
+}
+
 test "a bad cell or row is refused with its line" {
   (row, message) = each(
     (" ,1,", "column full_name: can't be blank"),
