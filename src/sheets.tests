@@ -66,6 +66,17 @@ test "a missing column is reported at the header's line" {
     == "3: the first line has to name the columns full_name, copies, due"
 }
 
+test "a mistake in any row is reported at that row's line, in any layout" (seed: u64) {
+  var rng = random.new(seed)
+  var sheet = RandomSheet(edit rng, extra_headings)
+  column = sheet.grid[0].find("due") else panic("every sheet has that column")
+  at = rng.below(sheet.grid.size)
+  sheet.grid[at][column] = if rng.below(2) == 0 { "soon" } else { "copies" }
+
+  file = sheet.write(edit rng)
+  expect complaint(file.text).starts_with("{file.lines[at]}: ")
+}
+
 test "a bad cell or row is refused with its line" {
   (row, message) = each(
     (" ,1,", "column full_name: can't be blank"),
