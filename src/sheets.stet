@@ -69,9 +69,8 @@ fn RawRow.find_columns(self, columns: [Text]) -> List<Size> {
       fail @place.mistake("two columns have the same name")
     }
 
-    names.find(column) else fail Place { ..@place, line: 1 }.mistake(
-      "the first line has to name the columns {columns.join(", ")}"
-    )
+    names.find(column)
+      else fail @place.mistake("the header has to name the columns {columns.join(", ")}")
   })
 }
 

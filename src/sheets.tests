@@ -57,13 +57,13 @@ test "a column that's named twice is refused, and neither is picked" {
 
 test "the columns are needed even if there are no rows" {
   expect complaint(each("", "full_name,copies\n", "Art,1,\n"))
-    == "1: the first line has to name the columns full_name, copies, due"
+    == "1: the header has to name the columns full_name, copies, due"
   expect read("full_name,copies,due\n").is_empty()
 }
 
 test "a missing column is reported at the header's line" {
   expect complaint(",,\n\nfull_name,copies\n")
-    == "3: the first line has to name the columns full_name, copies, due"
+    == "3: the header has to name the columns full_name, copies, due"
 }
 
 test "a mistake in any row is reported at that row's line, in any layout" (seed: u64) {
