@@ -77,6 +77,11 @@ test "a mistake in any row is reported at that row's line, in any layout" (seed:
   expect complaint(file.text).starts_with("{file.lines[at]}: ")
 }
 
+test "a row with nothing but a note is refused" {
+  expect complaint("full_name,copies,due,notes\n,,,see above\n")
+    == "2: column full_name: can't be blank"
+}
+
 test "a bad cell or row is refused with its line" {
   (row, message) = each(
     (" ,1,", "column full_name: can't be blank"),
