@@ -82,6 +82,27 @@ test "a row with nothing but a note is refused" {
     == "2: column full_name: can't be blank"
 }
 
+test "a row that has lost any of its cells is read, refused or blank" (seed: u64) {
+  var rng = random.new(seed)
+  var sheet = RandomSheet(edit rng, extra_headings)
+  at = 1 + rng.below(sheet.records.size)
+  var lacks_needed_cell = false
+  for column in 0..sheet.grid[0].size {
+    if rng.below(3) == 0 { continue }
+    sheet.grid[at][column] = ""
+    if sheet.grid[0][column] is "Full Name" | " COPIES " { lacks_needed_cell = true }
+  }
+
+  file = sheet.write(edit rng)
+  if sheet.grid[at].all(cell => cell.is_empty()) {
+    expect read(file.text).size == sheet.records.size - 1
+  } else if lacks_needed_cell {
+    expect complaint(file.text).starts_with("{file.lines[at]}: ")
+  } else {
+    expect read(file.text).size == sheet.records.size
+  }
+}
+
 test "a bad cell or row is refused with its line" {
   (row, message) = each(
     (" ,1,", "column full_name: can't be blank"),
