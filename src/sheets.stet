@@ -93,18 +93,16 @@ fn RawRow.check_fit(self, header: RawRow) {
   }
 }
 
-// The csv module only decodes text, so it's given a file with just this row and T's columns.
+// Only a reader can decode a row, so one is given a file with just this row and T's columns.
 fn RawRow.decode<T: csv.Csv + Owned>(self, positions: [Size]) -> T {
   var text = ""
   csv.add_exact_row(edit text, csv.column_names<T>(), ',')
   csv.add_exact_row(edit text, positions.map(at => copy @cells[at]), ',')
-  var records = csv.decode<T>(text, ',', csv.RecordOptions { trim_cells: true }) catch e {
-    fail match e {
-      csv.ParseError(_) => panic("the csv module can read what it wrote")
-      csv.RecordError(bad) if bad.column.is_empty() => @place.mistake("{bad.message}")
-      csv.RecordError(bad) => @place.mistake("column {bad.column}: {bad.message}")
-    }
-  }
+  var reader = csv.named_reader(text, ',') catch _ { panic("T's columns make a valid header") }
+  _ = reader.next() catch _ { panic("the csv module can read what it wrote") }
 
-  records.pop() else panic("there's one row")
+  reader.decode<T>(csv.RecordOptions { trim_cells: true }) catch bad {
+    column = if bad.column.is_empty() { "" } else { "column {bad.column}: " }
+    fail @place.mistake("{column}{bad.message}")
+  }
 }
