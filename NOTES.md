@@ -4,6 +4,9 @@
 - **Can terms overlap?** The spec doesn't say. They're refused, even for one shared day, since a copy could then be promised to two students at once. A year-long course is enrolled in each term.
 - **Should a term that has begun be forecast?** It's left out, and the report says so. Its students' own books are among the loans, so it would look short by every book they hold.
 - **May the order name an edition that a course only accepts?** Only if another course requires it, and is short of it, since an edition that nobody asks for may be out of print. So buying an edition that several courses merely accept could sometimes take fewer copies.
+- **Should the order be the smallest possible?** It favors the edition that each course requires, and can be twice the smallest or more. With no stock, a fall course of 30 on the 1st and a spring one of 30 on the 2nd get 60 copies, though both accept the 3rd and 30 of that would do. If a summer course needs 10 of the 3rd anyway, the order is still 50.
+- **Should a count be refused if the next column could be the rest of it?** Under `term,course,students,room`, the row `Fall,Art,1,600` is read as 1 student in room 600, with no warning. Refusing it would also refuse real room numbers. Likewise, `2nd,1st` in `also_accepts` loses the 1st to a named extra column.
+- **Does every copy have a number, written the same way each time?** It's assumed so. Three damaged copies that are all numbered `n/a` count as one, so too few are ordered. A copy that's 007 in loans.csv and 7 in damaged.csv is taken off twice, so one too many is.
 - **Can a course need two books?** The spec gives it one, and the editions that it accepts are of that title. For a second book, list it as a second course.
 
 ## Rules that must always hold
@@ -22,6 +25,7 @@
 - A quoted cell may have several lines. It's refused if its first and last lines have enough commas to make two whole rows, since stray quotes look just like that.
 - A copy may be in damaged.csv more than once, and counts once. Any other repeated book, loan, term, course or enrollment is refused.
 - An edition can't have more copies on loan or damaged than are owned.
+- An edition with a `;` in its name can be required, but `also_accepts` reads it as two names.
 - A count is a whole number from 0 to 4,294,967,295.
 - A loan that's due today isn't overdue, and a term that starts today is still forecast.
 - It's an error if no term is left to forecast, so that an old file can't read as "nothing to order".
