@@ -97,6 +97,44 @@ test "ditto marks in a column of notes don't hide a damaged copy" with scenarios
   })
 }
 
+// A fall course of 29 needs Biology, of which the school owns 30. This runs inside a scenario.
+fn run_biology(
+  loans: Str = "",
+  damaged: Str = "",
+  books: Str = "Biology,5th,30",
+  course: Str = "Biology,Biology,5th,",
+) -> CommandResult {
+  write_file("school/books.csv", "title,edition,copies\n{books}\n")
+  write_file("school/loans.csv", "title,edition,copy,due\n{loans}\n")
+  write_file("school/damaged.csv", "title,edition,copy\n{damaged}\n")
+  write_file("school/terms.csv", "term,starts,ends\nFall,2027-09-01,2027-12-17\n")
+  write_file("school/courses.csv", "course,title,edition,also_accepts\n{course}\n")
+  write_file("school/enrollment.csv", "term,course,students\nFall,Biology,29\n")
+  run_command("school --today 2027-06-15")
+}
+
+test "damaged copies that share a number are refused" with scenarios {
+  scenarios.run(main, autostart: false, () => {
+    expect run_biology(damaged: "Biology,5th,n/a\nBiology,5th,n/a\nBiology,5th,n/a")
+      == CommandResult {
+        exit_code: 1,
+        stderr: "textbooks: damaged.csv, line 3: copy n/a of Biology (5th) is listed twice. List each copy once, with a number of its own\n",
+      }
+  })
+}
+
+test "damaged copies with made-up numbers all count" with scenarios {
+  scenarios.run(main, autostart: false, () => {
+    result = run_biology(damaged: "Biology,5th,x1\nBiology,5th,x2\nBiology,5th,x3")
+    expect result.exit_code == 0
+    expect result.stdout.contains("Students without a book: 2 of 29\n")
+    expect result.stdout.contains(
+      "Biology (5th)     30        3        0             0         27\n"
+    )
+    expect result.stdout.contains("Order 2 copies in all:\n")
+  })
+}
+
 // Each row is a mistake in any random school, wherever it's put.
 const bad_rows: List<(Text, Text)> = [
   ("books.csv", "Math,2nd,many"),
