@@ -26,10 +26,26 @@ pub type Inventory {
   copy_positions: Map<(BookId, Text), Size> = Map(),
 }
 
+spec fn damaged_count(titles: [Title]) -> Int {
+  titles.sum(title => title.editions.sum(edition => edition.listed.count(each => each.is_damaged)))
+}
+
 pub fn Inventory.read(books: Sheet, loans: Sheet, damaged: Sheet) -> Inventory {
+  // Each row of damaged.csv counts as exactly one damaged copy.
+  claim if succeeds {
+    damaged_count(result.titles) == damaged.rows<DamagedRow>().size
+  }
+
   var inventory = Inventory {}
-  for (place, row) in books.rows<BookRow>() { inventory.add_edition(place, row) }
+  for (place, row) in books.rows<BookRow>() {
+    invariant damaged_count(inventory.titles) == 0
+
+    inventory.add_edition(place, row)
+  }
+
   for (place, row) in loans.rows<LoanRow>() {
+    invariant damaged_count(inventory.titles) == 0
+
     edit listed = inventory.list_copy(place, row.title, row.edition, row.number)
     if listed.due is not none {
       fail place.mistake("copy {row.number} of {describe(row.title, row.edition)} is on loan twice")
@@ -38,7 +54,9 @@ pub fn Inventory.read(books: Sheet, loans: Sheet, damaged: Sheet) -> Inventory {
     listed.due = row.due
   }
 
-  for (place, row) in damaged.rows<DamagedRow>() {
+  for at, (place, row) in damaged.rows<DamagedRow>() {
+    invariant damaged_count(inventory.titles) == at
+
     edit listed = inventory.list_copy(place, row.title, row.edition, row.number)
     listed.is_damaged = true
   }

@@ -172,11 +172,11 @@ test "a bad row anywhere stops the forecast, and its line is named" (seed: u64) 
   expect_refusal(files, name, at + 1)
 }
 
-test "so does any repeated row, except in damaged.csv" (seed: u64) with scenarios {
+test "so does any repeated row" (seed: u64) with scenarios {
   var rng = random.new(seed)
   var files = RandomSchool(edit rng).files(edit rng)
-  strict = files.filter(each => each.name != "damaged.csv" and each.text.lines().size > 1)
-  chosen = strict[rng.below(strict.size)]
+  with_rows = files.filter(each => each.text.lines().size > 1)
+  chosen = with_rows[rng.below(with_rows.size)]
   lines = chosen.text.lines()
   repeated = lines[1 + rng.below(lines.size - 1)].upper_ascii()
   edit sheet = files.first_where(each => each.name == chosen.name) else panic("it came from there")

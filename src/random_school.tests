@@ -86,7 +86,7 @@ pub fn RandomSchool.files(self, edit rng: Rng) -> List<sheets.Sheet> {
       for number, each in copies {
         row = "{book_cells(edit rng, title, edition)},{respelled(edit rng, "n{number}")}"
         if each.due is some(day) { loans.push("{row},{date(day)}") }
-        if each.is_damaged { damaged.append(List.filled(1 + rng.below(2), row)) }
+        if each.is_damaged { damaged.push(row) }
       }
     }
   }
