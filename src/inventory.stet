@@ -58,6 +58,12 @@ pub fn Inventory.read(books: Sheet, loans: Sheet, damaged: Sheet) -> Inventory {
     invariant damaged_count(inventory.titles) == at
 
     edit listed = inventory.list_copy(place, row.title, row.edition, row.number)
+    if listed.is_damaged {
+      fail place.mistake(
+        "copy {row.number} of {describe(row.title, row.edition)} is listed twice. List each copy once, with a number of its own"
+      )
+    }
+
     listed.is_damaged = true
   }
 
