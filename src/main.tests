@@ -135,6 +135,63 @@ test "damaged copies with made-up numbers all count" with scenarios {
   })
 }
 
+test "a copy that's 007 on loan and 7 when damaged is taken off once" with scenarios {
+  scenarios.run(main, autostart: false, () => {
+    result = run_biology("Biology,5th,007,2027-10-01", "Biology,5th,7")
+    expect result.exit_code == 0
+    expect result.stdout.contains("Students without a book: 0 of 29\n")
+    expect result.stdout.ends_with("== All terms ==\n\nNothing to order.\n")
+  })
+}
+
+test "leading zeros don't hide a repeat, which is named as it's written" with scenarios {
+  scenarios.run(main, autostart: false, () => {
+    loans = "Biology,5th,7,2027-10-01\nBiology,5th,70,2027-10-01\nBiology,5th,007,2027-10-01"
+    expect run_biology(loans) == CommandResult {
+      exit_code: 1,
+      stderr: "textbooks: loans.csv, line 4: copy 007 of Biology (5th) is on loan twice\n",
+    }
+
+    expect run_biology(damaged: "Biology,5th,0\nBiology,5th,10\nBiology,5th,000") == CommandResult {
+      exit_code: 1,
+      stderr: "textbooks: damaged.csv, line 4: copy 000 of Biology (5th) is listed twice. List each copy once, with a number of its own\n",
+    }
+  })
+}
+
+test "leading zeros are ignored in a number of any length, unless it has a letter" with scenarios {
+  lent: List<Text> = ["0003141592653589793238462643", "3141592653589793238462644", "A007", "07b"]
+  scenarios.run(main, autostart: false, () => {
+    result = run_biology(
+      lent.map(number => "Biology,5th,{number},2027-10-01").join("\n"),
+      "Biology,5th,3141592653589793238462643\nBiology,5th,A7\nBiology,5th,7b",
+    )
+    expect result.exit_code == 0
+    expect result.stdout.contains(
+      "Biology (5th)     30        3        0             3         24\n"
+    )
+    expect result.stdout.contains("Order 5 copies in all:\n")
+  })
+}
+
+test "an edition's leading zeros still count" with scenarios {
+  scenarios.run(main, autostart: false, () => {
+    result = run_biology(
+      damaged: "Biology,5,7\nBiology,05,007",
+      books: "Biology,5,20\nBiology,05,10",
+      course: "Biology,Biology,5,05",
+    )
+    expect result.exit_code == 0
+    expect result.stdout.contains(
+      "Biology (5)      20        1        0             0         19\n"
+    )
+    expect result.stdout.contains(
+      "Biology (05)     10        1        0             0          9\n"
+    )
+    expect result.stdout.contains("Order 1 copy in all:\n")
+  })
+}
+
 // Each row is a mistake in any random school, wherever it's put.
 const bad_rows: List<(Text, Text)> = [
   ("books.csv", "Math,2nd,many"),
