@@ -1,3 +1,6 @@
+import random { Rng }
+import ./random_school { number_count, written_number }
+
 fn read(books: Str, loans: Str = "", damaged: Str = "") -> Inventory {
   Inventory.read(
     Sheet { name: "books.csv", text: "title,edition,copies\n{books}" },
@@ -36,4 +39,54 @@ test "records that contradict each other are refused" {
     == "damaged.csv:2: more copies of Art (1st) are on loan or damaged than the 1 owned"
   expect complaint("Art,1st,1", "Art,2nd,7,2027-06-30")
     == "loans.csv:2: Art (2nd) isn't in books.csv. If the school has none, list it with 0 copies"
+}
+
+// A copy itself, apart from how its number is written.
+data DrawnCopy { edition: Int, number: Int }
+
+fn DrawnCopy.cells(self, edit rng: Rng) -> Text {
+  "Art,{@edition},{written_number(edit rng, @number)}"
+}
+
+// There are only eight to draw from, so the same one often comes twice.
+fn draw_copies(edit rng: Rng, first_number: Int) -> List<DrawnCopy> {
+  List.filled_by(rng.below(5), _ => DrawnCopy {
+    edition: rng.below(2),
+    number: (first_number + rng.below(4)) % number_count,
+  })
+}
+
+// The line of a file's first repeat, or of the first copy that's one more than are owned.
+fn first_mistake(rows: [DrawnCopy], earlier: [DrawnCopy], owned: Int) -> Int? {
+  for at, each in rows {
+    named = Set.of(earlier + rows[..at + 1]).count(other => other.edition == each.edition)
+    if rows[..at].has(each) or named > owned { return at + 2 }
+  }
+
+  none
+}
+
+test "which copies the rows name decides the outcome, however they're written" (seed: u64) {
+  var rng = random.new(seed)
+  owned = 2 + rng.below(4)
+  first_number = rng.below(number_count)
+  lent = draw_copies(edit rng, first_number)
+  ruined = draw_copies(edit rng, first_number)
+
+  books = "Art,0,{owned}\nArt,1,{owned}"
+  loans = lent.map(each => "{each.cells(edit rng)},2027-06-30").join("\n")
+  damaged = ruined.map(each => each.cells(edit rng)).join("\n")
+  if first_mistake(lent, [], owned) is some(line) {
+    expect complaint(books, loans, damaged).starts_with("loans.csv:{line}: ")
+  } else if first_mistake(ruined, lent, owned) is some(line) {
+    expect complaint(books, loans, damaged).starts_with("damaged.csv:{line}: ")
+  } else {
+    copies = Set.of(lent + ruined).keys()
+    for at, edition in read(books, loans, damaged).titles[0].editions {
+      expect edition.listed == copies.filter(each => each.edition == at).map(each => ListedCopy {
+        is_damaged: ruined.has(each),
+        due: if lent.has(each) { Date.of(2027, 6, 30) } else { none },
+      })
+    }
+  }
 }

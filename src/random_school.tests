@@ -24,6 +24,25 @@ pub data RandomSchool {
 const title_names: List<Text> = ["Math", "Art, Volume 1", "Économie"]
 const edition_names: List<Text> = ["9th", "10th", "Revised", "1st"]
 
+// Each of these is a different copy, though many look alike.
+const digit_numbers: List<Text> = [
+  "0", "7", "70", "707", "3141592653589793238462643383279502884197169",
+  "3141592653589793238462643383279502884197168",
+]
+
+const other_numbers: List<Text> = ["a7", "a007", "7b", "07b", "7.0", "07.0", "+7", "٧", "0٧"]
+pub const number_count = digit_numbers.size + other_numbers.size
+
+// One of the ways to write a copy's number.
+pub fn written_number(edit rng: Rng, number: Int) -> Text {
+  digits = digit_numbers.get(number)
+    else return respelled(edit rng, other_numbers[number - digit_numbers.size])
+
+  zeros = [0, 0, 1, 2, 50][rng.below(5)]
+  space = ["", " ", "\u{a0}"][rng.below(3)]
+  "{space}{"0".repeat(zeros)}{digits}{space}"
+}
+
 pub fn book_name(title: Int, edition: Int) -> Text {
   "{title_names[title]} ({edition_names[edition]})"
 }
@@ -83,10 +102,15 @@ pub fn RandomSchool.files(self, edit rng: Rng) -> List<sheets.Sheet> {
     for title, editions in @copies {
       copies = editions.get(edition) else continue
       books.add("\"{title_names[title]}\",{edition_names[edition]},{copies.size}\n")
-      for number, each in copies {
-        row = "{book_cells(edit rng, title, edition)},{respelled(edit rng, "n{number}")}"
-        if each.due is some(day) { loans.push("{row},{date(day)}") }
-        if each.is_damaged { damaged.push(row) }
+      first_number = rng.below(number_count)
+      for at, each in copies {
+        book = book_cells(edit rng, title, edition)
+        number = (first_number + at) % number_count
+        if each.due is some(day) {
+          loans.push("{book},{written_number(edit rng, number)},{date(day)}")
+        }
+
+        if each.is_damaged { damaged.push("{book},{written_number(edit rng, number)}") }
       }
     }
   }
