@@ -6,7 +6,6 @@
 - **May the order name an edition that a course only accepts?** Only if another course requires it, and is short of it, since an edition that nobody asks for may be out of print. So buying an edition that several courses merely accept could sometimes take fewer copies.
 - **Should the order be the smallest possible?** It favors the edition that each course requires, and can be twice the smallest or more. With no stock, a fall course of 30 on the 1st and a spring one of 30 on the 2nd get 60 copies, though both accept the 3rd and 30 of that would do. If a summer course needs 10 of the 3rd anyway, the order is still 50.
 - **Should a count be refused if the next column could be the rest of it?** Under `term,course,students,room`, the row `Fall,Art,1,600` is read as 1 student in room 600, with no warning. Refusing it would also refuse real room numbers. Likewise, `2nd,1st` in `also_accepts` loses the 1st to a named extra column.
-- **Is a copy's number written the same way each time?** It's assumed so. A copy that's 007 in loans.csv and 7 in damaged.csv is taken off twice, so one too many is.
 - **Can a course need two books?** The spec gives it one, and the editions that it accepts are of that title. For a second book, list it as a second course.
 
 ## Rules that must always hold
@@ -18,9 +17,11 @@
 6. A mistake in the files stops the forecast and says where it is. It's never guessed at.
 7. A course gives up its required edition only when it has to. No other way to give each course as many books has fewer students on a substitute.
 8. In files that are accepted, each row of damaged.csv counts as exactly one damaged copy.
+9. Adding or dropping zeros at the front of an all-digit copy number never changes the report, or whether the files are accepted.
 
 ## Other rules
-- Names match whatever their case and the spaces around them. Copy numbers are names too, so 007 and 7 are different copies.
+- Names match whatever their case and the spaces around them. So do copy numbers. Leading zeros count in a title, an edition, a term or a course.
+- A message gives a copy's number as it's written on the line that it names.
 - Columns may come in any order. Extra columns and blank rows are ignored. Only an extra column's name may be repeated.
 - A column with no name has to be empty, unless it comes before all the named ones, as row numbers do.
 - A quoted cell may have several lines. It's refused if its first and last lines have enough commas to make two whole rows, since stray quotes look just like that.

@@ -18,7 +18,7 @@ pub data Title { name: Text, editions: List<Edition> = [] }
 // Positions in `Inventory.titles`, and in that title's `editions`.
 pub data BookId { title: Size, edition: Size }
 
-// The maps' keys are names as `name_key` gives them.
+// The maps' keys are names as `name_key` gives them, and copy numbers as `copy_key` does.
 pub type Inventory {
   pub readonly titles: List<Title> = [],
   title_positions: Map<Text, Size> = Map(),
@@ -101,7 +101,7 @@ fn Inventory.list_copy(
 ) -> edit ListedCopy fails sheets.Mistake {
   book = @find(place, title, edition)
   edit owner = @titles[book.title].editions[book.edition]
-  position = @copy_positions.get_or_insert((book, name_key(number)), owner.listed.size)
+  position = @copy_positions.get_or_insert((book, copy_key(number)), owner.listed.size)
   if position == owner.listed.size {
     if position == owner.owned {
       fail place.mistake(
@@ -113,4 +113,12 @@ fn Inventory.list_copy(
   }
 
   owner.listed[position]
+}
+
+// A spreadsheet saves 007 as 7. The digits stay text, since a barcode can be too long for an Int.
+fn copy_key(number: Str) -> Text {
+  key = name_key(number)
+  if not key.bytes.all(byte => byte.is_digit()) { return key }
+  digits = key.trim_start_chars("0")
+  if digits.is_empty() { "0" } else { digits }
 }
