@@ -65,6 +65,7 @@ pub fn Inventory.read(books: Sheet, loans: Sheet, damaged: Sheet) -> Inventory {
     }
 
     listed.is_damaged = true
+    prove damaged_count(inventory.titles) == at + 1  // Without this, the proof needs a long search.
   }
 
   inventory
