@@ -1,12 +1,7 @@
 # Notes
 
 ## Open questions
-- **Can terms overlap?** The spec doesn't say. They're refused, even for one shared day, since a copy could then be promised to two students at once. A year-long course is enrolled in each term.
-- **Should a term that has begun be forecast?** It's left out, and the report says so. Its students' own books are among the loans, so it would look short by every book they hold.
-- **May the order name an edition that a course only accepts?** Only if another course requires it, and is short of it, since an edition that nobody asks for may be out of print. So buying an edition that several courses merely accept could sometimes take fewer copies.
-- **Should the order be the smallest possible?** It favors the edition that each course requires, and can be twice the smallest or more. With no stock, a fall course of 30 on the 1st and a spring one of 30 on the 2nd get 60 copies, though both accept the 3rd and 30 of that would do. If a summer course needs 10 of the 3rd anyway, the order is still 50.
-- **Should a count be refused if the next column could be the rest of it?** Under `term,course,students,room`, the row `Fall,Art,1,600` is read as 1 student in room 600, with no warning. Refusing it would also refuse real room numbers. Likewise, `2nd,1st` in `also_accepts` loses the 1st to a named extra column.
-- **Can a course need two books?** The spec gives it one, and the editions that it accepts are of that title. For a second book, list it as a second course.
+None.
 
 ## Rules that must always hold
 1. A student gets a different edition only if the course explicitly permits it.
@@ -20,17 +15,19 @@
 9. Adding or dropping zeros at the front of an all-digit copy number never changes the report, or whether the files are accepted.
 
 ## Other rules
-- Names match whatever their case and the spaces around them. So do copy numbers. Leading zeros count in a title, an edition, a term or a course.
+- Names and copy numbers match whatever their case and the spaces around them. Leading zeros matter in a title, an edition, a term or a course.
 - A message gives a copy's number as it's written on the line that it names.
 - Columns may come in any order. Extra columns and blank rows are ignored. Only an extra column's name may be repeated.
 - A column with no name has to be empty, unless it comes before all the named ones, as row numbers do.
 - A quoted cell may have several lines. It's refused if its first and last lines have enough commas to make two whole rows, since stray quotes look just like that.
 - A repeated book, loan, damaged copy, term, course or enrollment is refused, at its second row. The same copy number under another title or edition is another copy.
 - An edition can't have more copies on loan or damaged than are owned.
+- A course has one title. For a second book, list it as a second course. A year-long course is enrolled in each term.
 - An edition with a `;` in its name can be required, but `also_accepts` reads it as two names.
 - A count is a whole number from 0 to 4,294,967,295.
 - A loan that's due today isn't overdue, and a term that starts today is still forecast.
 - It's an error if no term is left to forecast, so that an old file can't read as "nothing to order".
+- The order names an edition only if a course requires it and is short of it, even where buying one that's only accepted would take fewer copies.
 - In the stock table a copy has one reason for not counting: damaged comes first, then overdue, then due too late.
 - Substitutes are counted over the whole title, so one course may give up its edition if two others then keep theirs. Among equally good ways, they aren't spread evenly over the courses.
 - A student who lacks books in two courses counts twice.

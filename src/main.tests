@@ -84,6 +84,14 @@ test "a comma in a cell isn't hidden by a spare last column" with scenarios {
   })
 }
 
+test "under a named extra column, 1,600 is 1 student in room 600" with scenarios {
+  with_example(() => {
+    write_file("school/enrollment.csv", "term,course,students,room\nFall 2027,Biology,1,600")
+    result = run_command("school --today 2027-06-15")
+    expect result.exit_code == 0 and result.stdout.contains("Students without a book: 0 of 1\n")
+  })
+}
+
 test "ditto marks in a column of notes don't hide a damaged copy" with scenarios {
   with_example(() => {
     write_file(
