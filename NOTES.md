@@ -7,12 +7,19 @@ None.
 1. A student gets a different edition only if the course explicitly permits it.
 2. A copy counts toward a term only if it's undamaged, and is on the shelf or due back before the term starts.
 3. No copy serves two students at once.
-4. No student is reported short if another way of handing out the books would leave fewer without. So a flexible course never takes a stricter course's only copies while others that it accepts sit idle.
-5. The order gives every student a book in every term, and has no copy that could be left off.
+4. In each term, the copies that aren't already kept serve as many students as possible. So in a term, a flexible course is never handed a stricter course's only copies while others that it accepts sit idle.
+5. A clerk who places the order and follows the hand-out has a permitted book for every student in every term, and no copy could then be left off.
 6. A mistake in the files stops the forecast and says where it is. It's never guessed at.
-7. A course gives up its required edition only when it has to. No other way to give each course as many books has fewer students on a substitute.
+7. A one-term class gives up its required edition only when it has to. No other way to give each one as many books, from what the continuing classes leave, has fewer students on a substitute.
 8. In files that are accepted, each row of damaged.csv counts as exactly one damaged copy.
 9. Adding or dropping zeros at the front of an all-digit copy number never changes the report, or whether the files are accepted.
+10. A continuing student keeps the same copy until the class ends, and nobody else has it meanwhile.
+11. Giving any one continuing student another permitted edition, and handing out the one-term classes' books afresh, never:
+    - leaves fewer students short in some term, and more in none;
+    - gives every course as many books in every term, with fewer substitutes summed over the terms, whether in the forecast or in the hand-out;
+    - lets a copy be left off the order.
+12. A title is ordered exactly when some term shows it short. If it isn't, its hand-out agrees with the substitutes shown.
+13. A title with no continuing class is forecast term by term, just as if enrollment.csv had no `through` column.
 
 ## Other rules
 - Names and copy numbers match whatever their case and the spaces around them. Leading zeros matter in a title, an edition, a term or a course.
@@ -22,7 +29,9 @@ None.
 - A quoted cell may have several lines. It's refused if its first and last lines have enough commas to make two whole rows, since stray quotes look just like that.
 - A repeated book, loan, damaged copy, term, course or enrollment is refused, at its second row. The same copy number under another title or edition is another copy.
 - An edition can't have more copies on loan or damaged than are owned.
-- A course has one title. For a second book, list it as a second course. A year-long course is enrolled in each term.
+- A course has one title. For a second book, list it as a second course.
+- Two rows of a course can't share a term, even if one has no students or has begun. The message names the earliest shared term, as the row writes it if that's the row's own, and else as terms.csv does.
+- A continuing class that has begun gets its line in the introduction even if it has no students.
 - An edition with a `;` in its name can be required, but `also_accepts` reads it as two names.
 - A count is a whole number from 0 to 4,294,967,295.
 - A loan that's due today isn't overdue, and a term that starts today is still forecast.
