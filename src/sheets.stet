@@ -14,11 +14,12 @@ pub fn Place.mistake(self, take message: Text) -> Mistake { Mistake { place: sel
 data RawRow { place: Place, cells: List<Text> }
 
 // Columns are found by name, in any case and order. Other columns and blank rows are ignored.
-pub fn Sheet.rows<T: csv.Csv + Owned>(self) -> List<(Place, T)> {
+// An `optional` column that's missing reads as empty cells.
+pub fn Sheet.rows<T: csv.Csv + Owned>(self, optional: [Str] = []) -> List<(Place, T)> {
   // The reader would refuse a blank last line that ends with a lone CR.
   var reader = csv.reader(@text.trim_end(), ',')
   header = @next_row(edit reader) else RawRow { place: @at(1), cells: [] }
-  positions = header.find_columns(csv.column_names<T>())
+  positions = header.find_columns(csv.column_names<T>(), optional)
 
   var rows = List<(Place, T)>()
   while @next_row(edit reader) is some(row) {
@@ -61,16 +62,20 @@ fn has_hidden_row(cells: [Text]) -> Bool {
   false
 }
 
-// Returns the position of each of these columns in a header.
-fn RawRow.find_columns(self, columns: [Text]) -> List<Size> {
+// Returns the position of each of these columns in a header, or none for a missing optional one.
+fn RawRow.find_columns(self, columns: [Text], optional: [Str]) -> List<Size?> {
+  needed = columns.filter(column => not optional.has(column))
   names = @cells.map(name => unicode.name_key(name).replace(" ", "_"))
   columns.map(column => {
     if names.count(name => name == column) > 1 {
       fail @place.mistake("two columns have the same name")
     }
 
+    if needed.has(column) and not names.has(column) {
+      fail @place.mistake("the header has to name the columns {needed.join(", ")}")
+    }
+
     names.find(column)
-      else fail @place.mistake("the header has to name the columns {columns.join(", ")}")
   })
 }
 
@@ -94,10 +99,11 @@ fn RawRow.check_fit(self, header: RawRow) {
 }
 
 // Only a reader can decode a row, so one is given a file with just this row and T's columns.
-fn RawRow.decode<T: csv.Csv + Owned>(self, positions: [Size]) -> T {
+fn RawRow.decode<T: csv.Csv + Owned>(self, positions: [Size?]) -> T {
   var text = ""
   csv.add_exact_row(edit text, csv.column_names<T>(), ',')
-  csv.add_exact_row(edit text, positions.map(at => copy @cells[at]), ',')
+  cells: List<Text> = positions.map(position => position.map(at => copy @cells[at]) else "")
+  csv.add_exact_row(edit text, cells, ',')
   var reader = csv.named_reader(text, ',') catch _ { panic("T's columns make a valid header") }
   _ = reader.next() catch _ { panic("the csv module can read what it wrote") }
 

@@ -61,6 +61,23 @@ test "the columns are needed even if there are no rows" {
   expect read("full_name,copies,due\n").is_empty()
 }
 
+test "an optional column may be missing, but not named twice" {
+  read_lax = Sheet { name: "a.csv", text: "copies,full_name\n7,Art" }.rows<Row>(["due"])
+  expect read_lax.map(row => row.1) == [Row { full_name: "Art", copies: 7, due: none }]
+
+  (text, message) = each(
+    ("full_name,due", "the header has to name the columns full_name, copies"),
+    ("full_name,copies,due,Due", "two columns have the same name"),
+  )
+  sheet = Sheet { name: "a.csv", text }
+  _ = sheet.rows<Row>(["due"]) catch e {
+    expect e.message == message
+    return
+  }
+
+  panic("the header was accepted")
+}
+
 test "a missing column is reported at the header's line" {
   expect complaint(",,\n\nfull_name,copies\n")
     == "3: the header has to name the columns full_name, copies, due"
