@@ -28,7 +28,7 @@ fn Calendar.add(edit self, place: Place, term: Term) {
   if @find(term.name) is not none { fail place.mistake("{term.name} is listed twice") }
   if @terms.last() is some(previous) and term.starts <= previous.ends {
     fail place.mistake(
-      "{term.name} overlaps {previous.name}. For a course that spans terms, enroll it in each one"
+      "{term.name} overlaps {previous.name}. For a class that spans terms, use the column through in enrollment.csv"
     )
   }
 

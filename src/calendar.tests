@@ -16,7 +16,7 @@ test "terms are put in order of their dates" {
 test "terms that share even one day are refused" {
   starts = each("2027-09-01", "2027-10-01", "2027-12-17")
   expect complaint("Fall,2027-09-01,2027-12-17\nWinter,{starts},2027-12-17")
-    == "3: Winter overlaps Fall. For a course that spans terms, enroll it in each one"
+    == "3: Winter overlaps Fall. For a class that spans terms, use the column through in enrollment.csv"
 }
 
 test "a repeated or backward term is refused" {

@@ -95,7 +95,7 @@ spec fn is_need(need: Need, school: School, today: Date, title: Int, term: Int) 
     and need.demands.size == courses.size
     and every at, demand in need.demands {
       school.courses.get(courses[at]) is some(course)
-        and demand.students == (course.students.get(term) else 0)
+        and demand.students == (course.class_in(term)?.students else 0)
         and demand.required == course.requires.edition
         and demand.also_accepts == course.also_accepts
     }
@@ -198,7 +198,7 @@ fn need_in(school: School, today: Date, title: Size, courses: [Size], term: Size
 
 fn demand(course: school.Course, term: Size) -> Demand {
   Demand {
-    students: course.students.get(term) else 0,
+    students: course.class_in(term)?.students else 0,
     required: course.requires.edition,
     also_accepts: course.also_accepts,
   }

@@ -106,3 +106,8 @@ test "from the files on, it matches a model that counts copies one by one" (
     expect model.unavoidable_shortage(restocked, courses) == 0
   }
 }
+
+test "a continuing class counts in each of its terms" {
+  files = samples.files("Art,1st,2", "Drawing,Art,1st,", "Fall,Drawing,5,Spring", has_through: true)
+  expect forecast_on("2027-06-15", files).shortages() == [[3], [3]]
+}

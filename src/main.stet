@@ -17,7 +17,7 @@ import ./sheets { Mistake, Sheet }
 //   damaged.csv     title, edition, copy
 //   terms.csv       term, starts, ends
 //   courses.csv     course, title, edition, also_accepts
-//   enrollment.csv  term, course, students
+//   enrollment.csv  term, course, students, and optionally through
 data Options {
   folder: cli.File,  // the folder with the school's files
   today: Date?,      // forecast as of this day, such as 2027-06-15, and not the clock's

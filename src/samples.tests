@@ -4,6 +4,9 @@ import ./sheets { Sheet }
 
 const two_terms = "Fall,2027-09-01,2027-12-17\nSpring,2028-01-10,2028-05-26"
 
+pub const three_terms =
+  "Fall,2027-09-01,2027-12-17\nWinter,2028-01-10,2028-03-10\nSpring,2028-03-20,2028-05-26"
+
 pub fn files(
   books: Str,
   courses: Str,
@@ -11,13 +14,15 @@ pub fn files(
   loans: Str = "",
   damaged: Str = "",
   terms: Str = two_terms,
+  has_through: Bool = false,
 ) -> Files {
+  columns = if has_through { "term,course,students,through" } else { "term,course,students" }
   Files {
     books: Sheet { name: "books.csv", text: "title,edition,copies\n{books}" },
     loans: Sheet { name: "loans.csv", text: "title,edition,copy,due\n{loans}" },
     damaged: Sheet { name: "damaged.csv", text: "title,edition,copy\n{damaged}" },
     terms: Sheet { name: "terms.csv", text: "term,starts,ends\n{terms}" },
     courses: Sheet { name: "courses.csv", text: "course,title,edition,also_accepts\n{courses}" },
-    enrollment: Sheet { name: "enrollment.csv", text: "term,course,students\n{enrollment}" },
+    enrollment: Sheet { name: "enrollment.csv", text: "{columns}\n{enrollment}" },
   }
 }

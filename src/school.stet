@@ -15,18 +15,27 @@ pub data Files {
 }
 
 data CourseRow { course: Name, title: Name, edition: Name, also_accepts: Text }
-data EnrollmentRow { term: Name, course: Name, students: u32 }
+data EnrollmentRow { term: Name, course: Name, students: u32, through: Text }
 
 CourseRow is csv.Csv
 EnrollmentRow is csv.Csv
 
-// `also_accepts` has editions of the required book's title. `students` is by the term's position,
-// and lacks the terms that the course doesn't run in.
+// The same students take a course in each term from `first` to `last`, which are positions in the
+// calendar. It's a continuing class if those differ.
+pub data Class { first: Size, last: Size, students: u32 }
+
+pub fn Class.runs_in(self, term: Int) -> Bool { @first <= term <= @last }
+
+// `also_accepts` has editions of the required book's title. No two of the classes share a term.
 pub data Course {
   name: Text,
   requires: BookId,
   also_accepts: List<Size>,
-  students: Map<Size, u32> = Map(),
+  classes: List<Class> = [],
+}
+
+pub fn Course.class_in(self, term: Int) -> Class? {
+  @classes.first_where(class => class.runs_in(term))
 }
 
 pub data School { inventory: Inventory, calendar: Calendar, courses: List<Course> }
@@ -42,15 +51,17 @@ pub fn School.read(files: Files) -> School {
     courses[key] = read_course(stock, place, row)
   }
 
-  for (place, row) in files.enrollment.rows<EnrollmentRow>() {
-    term = terms.find(row.term) else fail place.mistake("{row.term} isn't in terms.csv")
+  for (place, row) in files.enrollment.rows<EnrollmentRow>(optional: ["through"]) {
+    class = read_class(terms, place, row)
     edit course =
       courses.get(name_key(row.course)) else fail place.mistake("{row.course} isn't in courses.csv")
-    if course.students.has(term) {
-      fail place.mistake("{row.course} is listed twice for {row.term}")
+    for term in class.first..=class.last {
+      if course.class_in(term) is none { continue }
+      name = if term == class.first { row.term } else { terms.terms[term].name }
+      fail place.mistake("{row.course} is listed twice for {name}")
     }
 
-    course.students[term] = row.students
+    course.classes.push(class)
   }
 
   School { inventory: stock, calendar: terms, courses: courses.values() }
@@ -66,4 +77,18 @@ fn read_course(stock: Inventory, place: Place, row: CourseRow) -> Course {
   }
 
   Course { name: row.course, requires, also_accepts }
+}
+
+fn read_class(terms: Calendar, place: Place, row: EnrollmentRow) -> Class {
+  first = terms.find(row.term) else fail place.mistake("{row.term} isn't in terms.csv")
+  if unicode.trim(row.through).is_empty() {
+    return Class { first, last: first, students: row.students }
+  }
+
+  last = terms.find(row.through) else fail place.mistake("{row.through} isn't in terms.csv")
+  if last < first {
+    fail place.mistake("a class can't start in {row.term} and end in {row.through}")
+  }
+
+  Class { first, last, students: row.students }
 }

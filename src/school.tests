@@ -15,7 +15,7 @@ test "a course has its editions and each term's students" {
       name: "Drawing",
       requires: BookId { title: 1, edition: 2 },
       also_accepts: [1, 0],
-      students: Map.of_pairs([(1, 25)]),
+      classes: [Class { first: 1, last: 1, students: 25 }],
     },
   ]
   expect read("Drawing,Art,3rd,").courses[0].also_accepts.is_empty()
@@ -35,4 +35,43 @@ test "a repeated course or enrollment is refused" {
     == "courses.csv:3: Drawing is listed twice"
   expect complaint("Drawing,Art,1st,", "Fall,Drawing,5\nFall,Drawing,6")
     == "enrollment.csv:3: Drawing is listed twice for Fall"
+}
+
+fn read_classes(rows: Str) -> List<Class> {
+  files = samples.files(
+    "Art,1st,1",
+    "Drawing,Art,1st,",
+    rows,
+    terms: samples.three_terms,
+    has_through: true,
+  )
+  School.read(files).courses[0].classes
+}
+
+fn class_complaint(rows: Str) -> Text {
+  _ = read_classes(rows) catch e { return "{e.place.file}:{e.place.line}: {e.message}" }
+  "none"
+}
+
+test "a class lasts one term unless `through` names a later one" {
+  (through, last) = each(("", 0), (" \u{a0}", 0), ("FALL", 0), (" winter", 1), ("Spring", 2))
+  expect read_classes("Fall,Drawing,5,{through}") == [Class { first: 0, last, students: 5 }]
+}
+
+test "`through` has to be a term, and not an earlier one" {
+  expect class_complaint("Fall,Drawing,30,Sprng") == "enrollment.csv:2: Sprng isn't in terms.csv"
+  expect class_complaint("Spring,Drawing,30,Fall")
+    == "enrollment.csv:2: a class can't start in Spring and end in Fall"
+}
+
+test "rows that share terms are refused at the second, which names the earliest" {
+  (rows, term) = each(
+    ("Winter,Drawing,28,\nFall,Drawing,30,Spring", "Winter"),
+    ("Fall,Drawing,30,Spring\nWinter,Drawing,0,Spring", "Winter"),
+    ("Fall,Drawing,30,Spring\nspring,Drawing,5,", "spring"),
+  )
+  expect class_complaint(rows) == "enrollment.csv:3: Drawing is listed twice for {term}"
+  expect class_complaint("Spring,Drawing,1,\nWinter,Drawing,1,\nFall,Drawing,1,Spring")
+    == "enrollment.csv:4: Drawing is listed twice for Winter"
+  expect class_complaint("Spring,Drawing,1,\nFall,Drawing,1,Winter") == "none"
 }
