@@ -81,10 +81,17 @@ pub fn Forecast.of(school: School, today: Date) -> Forecast {
 spec fn are_needs(needs: [Need], school: School, today: Date, title: Int, first: Int) -> Bool {
   0 <= first
     and first + needs.size == school.calendar.terms.size
-    and every at, need in needs { is_need(need, school, today, title, first + at) }
+    and every at, need in needs { is_need(need, school, today, title, first + at, first) }
 }
 
-spec fn is_need(need: Need, school: School, today: Date, title: Int, term: Int) -> Bool {
+spec fn is_need(
+  need: Need,
+  school: School,
+  today: Date,
+  title: Int,
+  term: Int,
+  first: Int,
+) -> Bool {
   book = school.inventory.titles.get(title) else return false
   dates = school.calendar.terms.get(term) else return false
   courses = courses_using(school.courses, title)
@@ -95,7 +102,7 @@ spec fn is_need(need: Need, school: School, today: Date, title: Int, term: Int) 
     and need.demands.size == courses.size
     and every at, demand in need.demands {
       school.courses.get(courses[at]) is some(course)
-        and demand.students == (course.class_in(term)?.students else 0)
+        and demand.students == course.students_in(term, first)
         and demand.required == course.requires.edition
         and demand.also_accepts == course.also_accepts
     }
@@ -159,7 +166,7 @@ fn plan_titles(school: School, today: Date, first: Size) -> List<TitlePlan> {
   for title, courses in courses_by_title(school) {
     needs = List.filled_by(
       school.calendar.terms.size - first,
-      at => need_in(school, today, title, courses, first + at),
+      at => need_in(school, today, title, courses, first + at, first),
     )
     bought = orders.schedule(needs, school.inventory.titles[title].editions.size)
     plans.push(TitlePlan { courses, needs, bought })
@@ -184,21 +191,28 @@ fn courses_by_title(school: School) -> List<List<Size>> {
   users
 }
 
-fn need_in(school: School, today: Date, title: Size, courses: [Size], term: Size) -> Need {
+fn need_in(
+  school: School,
+  today: Date,
+  title: Size,
+  courses: [Size],
+  term: Size,
+  first: Size,
+) -> Need {
   claim if courses == courses_using(school.courses, title) {
-    is_need(result, school, today, title, term)
+    is_need(result, school, today, title, term, first)
   }
 
   starts = school.calendar.terms[term].starts
   Need {
     stock: school.inventory.titles[title].editions.map(edition => edition.available(today, starts)),
-    demands: courses.map(course => demand(school.courses[course], term)),
+    demands: courses.map(course => demand(school.courses[course], term, first)),
   }
 }
 
-fn demand(course: school.Course, term: Size) -> Demand {
+fn demand(course: school.Course, term: Size, first: Size) -> Demand {
   Demand {
-    students: course.class_in(term)?.students else 0,
+    students: course.students_in(term, first),
     required: course.requires.edition,
     also_accepts: course.also_accepts,
   }

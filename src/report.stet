@@ -21,8 +21,12 @@ fn introduction(school: School, forecast: Forecast) -> List<Text> {
   }
 
   running = Set.of(forecast.terms.flat_map(term => term.outcomes.map(outcome => outcome.course)))
+  first_coming = forecast.begun.size
   for at, course in school.courses {
-    if not running.has(at) {
+    if course.class_in(first_coming) is some(class) and class.first < first_coming {
+      through = school.calendar.terms[class.last].name
+      text += line("{course.name} is left out through {through}, as its class has already begun.")
+    } else if not running.has(at) {
       text += line("{course.name} has no students in any coming term.")
     }
   }

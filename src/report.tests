@@ -114,3 +114,59 @@ test "a name can't send escapes to the terminal" {
   )
   expect not report_on("2027-06-15", files).contains("\u{1b}")
 }
+
+fn year_of(
+  books: Str,
+  courses: Str,
+  enrollment: Str,
+  loans: Str = "",
+  damaged: Str = "",
+) -> school.Files {
+  samples.files(books, courses, enrollment, loans, damaged, samples.three_terms, has_through: true)
+}
+
+test "a class that's under way already has its books" {
+  files = samples.files(
+    books: "Biology,5th,62",
+    courses: "Biology,Biology,5th,\nGenetics,Biology,5th,\nEcology,Biology,5th,",
+    enrollment: "Fall,Biology,60,Spring\nSpring,Ecology,5,",
+    loans: List.filled_by(60, number => "Biology,5th,{number},2028-05-26").join("\n"),
+    has_through: true,
+  )
+  expect report_on("2027-11-15", files) == """
+    Textbook forecast as of 2027-11-15
+    Shortages are what would happen if nothing were ordered.
+    Fall is left out, as it has already begun.
+    Biology is left out through Spring, as its class has already begun.
+    Genetics has no students in any coming term.
+
+    == Spring: 2028-01-10 to 2028-05-26 ==
+
+    Students without a book: 3 of 5
+      Course   Requires       Students  Without a book
+      Ecology  Biology (5th)         5               3
+
+    Stock of the titles that are short:
+      Book           Owned  Damaged  Overdue  Due too late  Available
+      Biology (5th)     62        0        0            60          2
+
+    Order 3 copies, to arrive before 2028-01-10:
+      Book           Copies
+      Biology (5th)       3
+
+    == All terms ==
+
+    Order 3 copies in all:
+      Book           Copies
+      Biology (5th)       3
+
+    """
+}
+
+test "a class that has begun is named just while it runs into a coming term" {
+  files = year_of("Art,1st,0", "Drawing,Art,1st,", "Fall,Drawing,9,Winter\nSpring,Drawing,4,")
+  text = report_on("2027-09-02", files)
+  expect text.contains("\nDrawing is left out through Winter, as its class has already begun.\n\n")
+  expect text.contains("Order 4 copies in all:")
+  expect not report_on(each("2027-09-01", "2028-01-11"), files).contains("Drawing is left out")
+}

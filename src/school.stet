@@ -38,6 +38,11 @@ pub fn Course.class_in(self, term: Int) -> Class? {
   @classes.first_where(class => class.runs_in(term))
 }
 
+// A class that began before the term `first_coming` is left out.
+pub fn Course.students_in(self, term: Int, first_coming: Int) -> u32 {
+  if @class_in(term) is some(class) and class.first >= first_coming { class.students } else { 0 }
+}
+
 pub data School { inventory: Inventory, calendar: Calendar, courses: List<Course> }
 
 pub fn School.read(files: Files) -> School {
