@@ -2,7 +2,11 @@
 // numbered by their positions in `stock` and `demands`.
 part proofs/bottleneck, proofs/prices
 
-pub data Demand { students: u32, required: Size, also_accepts: List<Size> = [] }
+// `students` need a book. Another `kept` students have one from an earlier term, which isn't part
+// of the allocation or its stock.
+pub data Demand { students: u32, required: Size, also_accepts: List<Size> = [], kept: u32 = 0 }
+
+pub fn Demand.class_size(self) -> Int { Int(@students) + @kept }
 
 pub fn Demand.permits(self, edition: Int) -> Bool {
   edition == @required or @also_accepts.any(accepted => accepted == edition)

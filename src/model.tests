@@ -57,21 +57,31 @@ fn is_in(set: Int, edition: Int) -> Bool { (set >> edition) % 2 == 1 }
 
 // Hands out one book at a time, as README.md describes, and returns each course's number.
 pub fn fair_shares(stock: [Size], courses: [SmallCourse]) -> List<Int> {
+  fair_shares_after(courses.map(_ => 0), stock, courses)
+}
+
+// The same, where each course has `kept` more students, who already have a book.
+pub fn fair_shares_after(kept: [Int], stock: [Size], courses: [SmallCourse]) -> List<Int> {
   var served = courses.map(course => SmallCourse { ..course, students: 0, accepts: [false; 4] })
-  while give_one(stock, courses, edit served) {}
+  while give_one(kept, stock, courses, edit served) {}
   for at, course in courses { served[at].accepts = course.accepts }
-  while give_one(stock, courses, edit served) {}
+  while give_one(kept, stock, courses, edit served) {}
   served.map(course => Int(course.students))
 }
 
-fn give_one(stock: [Size], courses: [SmallCourse], edit served: List<SmallCourse>) -> Bool {
+fn give_one(
+  kept: [Int],
+  stock: [Size],
+  courses: [SmallCourse],
+  edit served: List<SmallCourse>,
+) -> Bool {
   var candidates = List<(F64, Int)>()
   for at, course in courses {
     if served[at].students == course.students { continue }
     var trial = copy served
     trial[at].students += 1
     if unavoidable_shortage(stock, trial) == 0 {
-      candidates.push((F64(served[at].students) / F64(course.students), at))
+      candidates.push((F64(kept[at] + served[at].students) / F64(kept[at] + course.students), at))
     }
   }
 

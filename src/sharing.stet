@@ -140,7 +140,8 @@ fn scarce_editions(books: Allocation) -> List<Bool> {
 }
 
 // Acts as if each copy went in turn to the course with the smallest share of its students served,
-// and to the earlier course in a tie. But it works in bulk, so large numbers take no longer.
+// counting those who kept a book, and to the earlier course in a tie. But it works in bulk, so
+// large numbers take no longer.
 fn spread_evenly(edit books: Allocation) {
   loop {
     var waiting = List<Size>()
@@ -151,7 +152,7 @@ fn spread_evenly(edit books: Allocation) {
     }
 
     // With this many levels, going up by one gives no course more than one book.
-    levels = waiting.map(course => Int(books.demands[course].students)).max() else return
+    levels = waiting.map(course => books.demands[course].class_size()).max() else return
     level = raise_together(edit books, waiting, levels)
     if level == levels { return }
 
@@ -187,12 +188,15 @@ fn try_level(edit books: Allocation, courses: [Size], level: Int, levels: Int) -
   true
 }
 
-// The fewest books that serve `level / levels` of a course's students.
+// The fewest books, on top of those that are kept, that serve `level / levels` of a course's
+// students.
 fn quota(demand: Demand, level: Int, levels: Int) -> Int {
-  Int(demand.students).mul_div(level, levels, :ceiling) else panic("a level is at most `levels`")
+  served =
+    demand.class_size().mul_div(level, levels, :ceiling) else panic("a level is at most `levels`")
+  served - demand.kept
 }
 
 fn has_smaller_share(books: Allocation, a: Size, b: Size) -> Bool {
-  i128(books.served(a)) * books.demands[b].students
-    < i128(books.served(b)) * books.demands[a].students
+  i128(books.served(a) + books.demands[a].kept) * books.demands[b].class_size()
+    < i128(books.served(b) + books.demands[b].kept) * books.demands[a].class_size()
 }

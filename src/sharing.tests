@@ -54,6 +54,23 @@ test "it's the same as handing out one book at a time" (stock: [Few; 4], courses
   expect books.given.map(row => row.sum()) == model.fair_shares(model.sizes(stock), courses)
 }
 
+test "kept copies count as served" {
+  year_long = Demand { students: 10, required: 0, kept: 20 }
+  expect share_out([20], [year_long, course(20, 0)]).given == [[4], [16]]
+  expect share_out([20], [year_long, course(50, 0)]).given == [[0], [20]]
+}
+
+test "and that's the same as one book at a time too" (
+  stock: [Few; 4],
+  courses: SmallCourses,
+  kept: [Few; 6],
+) {
+  demands =
+    List.filled_by(courses.size, at => Demand { ..courses[at].demand(), kept: u32(kept[at]) })
+  expect share_out(model.sizes(stock), demands).given.map(row => row.sum())
+    == model.fair_shares_after(kept.map(count => Int(count)), model.sizes(stock), courses)
+}
+
 test "nobody has a substitute while their own edition is idle" (
   stock: [Few; 4],
   courses: SmallCourses,
