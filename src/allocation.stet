@@ -52,6 +52,19 @@ pub fn Allocation.new(take stock: List<Size>, take demands: List<Demand>) -> All
   Allocation { stock, demands, given }
 }
 
+// Panics unless the copies in `given` are permitted, in stock and needed.
+pub fn Allocation.of(stock: [Size], demands: [Demand], given: [List<Int>]) -> Allocation {
+  var books = Allocation(copy stock, copy demands)
+  for course, row in given {
+    for edition, copies in row {
+      // allow(slow-guard): it only adds up one course's copies and one edition's.
+      if copies != 0 { books.give(course, edition, copies) }
+    }
+  }
+
+  books
+}
+
 pub fn Allocation.served(self, course: Size) -> Int { @given[course].sum() }
 
 pub fn Allocation.without_book(self, course: Size) -> Int {

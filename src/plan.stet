@@ -1,0 +1,115 @@
+// Records who has one title's copies in each coming term, where some classes keep theirs. Terms,
+// courses and editions are numbered by their positions.
+import ./allocation { Allocation, Demand }
+import ./orders { Need }
+import ./sharing
+
+pub data Continuing { course: Size, first: Size, last: Size, students: u32 }
+
+pub data TermPlan {
+  stock: List<Size>,
+  demands: List<Demand>,
+  classes: List<Continuing?>,  // by course
+  given: List<List<Int>>,      // by course and then edition, including the copies that are kept
+}
+
+pub fn TermPlan.idle(self, edition: Size) -> Int {
+  @stock[edition] - @given.sum(row => row[edition])
+}
+
+pub fn TermPlan.without_book(self, course: Size) -> Int {
+  @demands[course].students - @given[course].sum()
+}
+
+pub type Plan { pub readonly classes: List<Continuing>, pub readonly terms: List<TermPlan> }
+
+// Shares out each term's copies in turn, with no thought for the later terms. `needs` has only the
+// one-term classes' students.
+pub fn Plan.new(needs: [Need], take classes: List<Continuing>) -> Plan {
+  var terms = needs.map(need => TermPlan {
+    stock: need.stock,
+    demands: need.demands,
+    classes: List<Continuing?>.filled(need.demands.size, none),
+    given: List.filled(need.demands.size, List.filled(need.stock.size, 0)),
+  })
+
+  for class in classes {
+    for term in class.first..=class.last {
+      terms[term].demands[class.course].students = class.students
+      terms[term].classes[class.course] = class
+    }
+  }
+
+  var plan = Plan { classes, terms }
+  for term in 0..needs.size {
+    books = plan.reopen(term, _ => true)
+    plan.close(term, sharing.share_out(books.stock, books.demands))
+  }
+
+  plan
+}
+
+// The copies that a course is handed in this term, and doesn't have from the one before.
+pub fn Plan.handed(self, term: Size, course: Size, edition: Size) -> Int {
+  keeps = @terms[term].classes[course] is some(class) and class.first < term
+  kept = if keeps { @terms[term - 1].given[course][edition] } else { 0 }
+  @terms[term].given[course][edition] - kept
+}
+
+// The course has the copies until its class ends. A negative number takes them back.
+fn Plan.hand(edit self, term: Size, course: Size, edition: Size, copies: Int) {
+  last = @terms[term].classes[course]?.last else term
+  for at in term..=last { @terms[at].given[course][edition] += copies }
+}
+
+// Returns what these courses are handed in a term, and its idle copies, to be shared again.
+fn Plan.reopen(self, term: Size, is_open: fn(Size) -> Bool) -> Allocation {
+  now = @terms[term]
+  var stock = List.filled_by(now.stock.size, edition => Size(now.idle(edition)))
+  var demands = List<Demand>(), given = List<List<Int>>()
+  for course, demand in now.demands {
+    if not is_open(course) {
+      demands.push(Demand { ..demand, students: 0 })
+      given.push([])
+      continue
+    }
+
+    handed = List.filled_by(stock.size, edition => @handed(term, course, edition))
+    for edition, copies in handed { stock[edition] += copies }
+    kept = u32(now.given[course].sum() - handed.sum())
+    demands.push(Demand { ..demand, students: demand.students - kept, kept })
+    given.push(handed)
+  }
+
+  Allocation.of(stock, demands, given)
+}
+
+// Takes in what became of an allocation from `reopen`.
+fn Plan.close(edit self, term: Size, books: Allocation) {
+  for course, row in books.given {
+    if books.demands[course].students == 0 { continue }
+    for edition, copies in row {
+      @hand(term, course, edition, copies - @handed(term, course, edition))
+    }
+  }
+}
+
+// Each class has at least the copies of each edition that it had in its term before. An allocation
+// gives no copy to two students, so nobody else has them meanwhile.
+pub fn are_kept(books: [Allocation], classes: [Continuing]) -> Bool {
+  classes.all(class => {
+    every term in class.first..class.last {
+      every edition, copies in books[term].given[class.course] {
+        copies <= books[term + 1].given[class.course][edition]
+      }
+    }
+  })
+}
+
+pub fn Plan.allocations(self) -> List<Allocation> {
+  claim are_kept(result, @classes)
+
+  books = @terms.map(term => Allocation.of(term.stock, term.demands, term.given))
+  if not are_kept(books, @classes) { panic("a continuing student loses a copy") }
+  books
+}

@@ -1,0 +1,33 @@
+import random
+import ./year_model { Year }
+
+// The first course's class of 30 lasts through all the terms, beside one-term classes of these
+// sizes.
+fn plan_beside(stock: Size, others: [u32]) -> Plan {
+  needs = others.map(students => Need {
+    stock: [stock],
+    demands: [Demand { students: 0, required: 0 }, Demand { students, required: 0 }],
+  })
+
+  Plan(needs, [Continuing { course: 0, first: 0, last: others.size - 1, students: 30 }])
+}
+
+test "a class may gain copies later, and keeps them even if others go short" {
+  books = plan_beside(40, [30, 20, 50]).allocations()
+  expect books.map(term => term.given) == [[[20], [20]], [[24], [16]], [[24], [16]]]
+}
+
+test "the check notices a class that loses a copy" {
+  plan = plan_beside(40, [30, 20])
+  expect not are_kept(plan.allocations().reversed(), plan.classes)
+}
+
+test "a first plan spreads each term's shortage, with kept copies counted as served" (seed: u64) {
+  var rng = random.new(seed)
+  year = Year.random(edit rng)
+  given = Plan(year.needs(), year.classes).allocations().map(books => books.given)
+  year.expect_right_sharing(given)
+  for term, rows in given {
+    expect rows.map(row => row.sum()) == year.fair_shares(given, term)
+  }
+}
