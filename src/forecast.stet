@@ -2,8 +2,10 @@
 part proofs/purchases
 
 import time { Date }
-import ./allocation { Demand }
+import ./allocation { Allocation, Demand }
 import ./calendar { Term }
+import ./continuing { Outlook }
+import ./hand_out { HandOut }
 import ./inventory { BookId }
 import ./orders { Need }
 import ./school { School }
@@ -23,11 +25,19 @@ pub data Forecast {
   begun: List<Term>,
   terms: List<TermForecast>,
   whole_order: List<Purchase>,
+  hand_outs: List<List<HandOut>>,  // by title
 }
 
 // No course can use another title's copies, so each title is worked out alone. `courses` has the
-// positions of those that use it, and `bought` is what `orders.schedule` returned.
-data TitlePlan { courses: List<Size>, needs: List<Need>, bought: List<List<Size>> }
+// positions of those that use it, and `bought` is what `orders.schedule` returned for `needs`.
+// `unordered` has each term's books if nothing is ordered.
+data TitlePlan {
+  courses: List<Size>,
+  unordered: List<Allocation>,
+  handed: List<HandOut>,
+  needs: List<Need>,
+  bought: List<List<Size>>,
+}
 
 pub fn Forecast.of(school: School, today: Date) -> Forecast {
   // The terms that have begun are left out, and no others.
@@ -35,10 +45,17 @@ pub fn Forecast.of(school: School, today: Date) -> Forecast {
   claim every term in result.begun { term.starts < today }
   claim every each in result.terms { each.term.starts >= today }
 
-  // The order gives every student a book in every term, and has no copy that could be left off.
+  // The hand-out has a permitted book for every continuing student.
+  claim result.hand_outs.size == school.inventory.titles.size
+  claim every title, handed in result.hand_outs {
+    hand_out.is_complete(handed, school.courses, courses_by_title(school)[title], result.begun.size)
+  }
+
+  // If the hand-out is followed, the order gives every student a book in every term, and has no
+  // copy that could be left off.
   claim every title in 0..school.inventory.titles.size {
     any needs: List<Need> {
-      are_needs(needs, school, today, title, result.begun.size)
+      are_needs(needs, school, today, title, result.begun.size, result.hand_outs[title])
         and is_right_order(result, title, school.inventory.titles[title].editions.size, needs)
     }
   }
@@ -56,9 +73,17 @@ pub fn Forecast.of(school: School, today: Date) -> Forecast {
   })
 
   whole_order = purchases_between(plans, 0, coming.size)
-  forecast = Forecast { today, begun: copy terms[..first], terms: coming, whole_order }
+  hand_outs = plans.map(plan => plan.handed)
+  forecast = Forecast { today, begun: copy terms[..first], terms: coming, whole_order, hand_outs }
   prove every title in 0..school.inventory.titles.size {
-    are_needs(plans[title].needs, school, today, title, forecast.begun.size)
+    are_needs(
+      plans[title].needs,
+      school,
+      today,
+      title,
+      forecast.begun.size,
+      forecast.hand_outs[title],
+    )
       and is_right_order(
         forecast,
         title,
@@ -77,11 +102,19 @@ pub fn Forecast.of(school: School, today: Date) -> Forecast {
   forecast
 }
 
-// For each term from `first` on, `needs` has the title's available copies and all its courses.
-spec fn are_needs(needs: [Need], school: School, today: Date, title: Int, first: Int) -> Bool {
+// For each term from `first` on, `needs` has the title's available copies, all its one-term classes
+// and then the copies that continuing classes have in that term.
+spec fn are_needs(
+  needs: [Need],
+  school: School,
+  today: Date,
+  title: Int,
+  first: Int,
+  handed: [HandOut],
+) -> Bool {
   0 <= first
     and first + needs.size == school.calendar.terms.size
-    and every at, need in needs { is_need(need, school, today, title, first + at, first) }
+    and every at, need in needs { is_need(need, school, today, title, first + at, handed) }
 }
 
 spec fn is_need(
@@ -90,21 +123,29 @@ spec fn is_need(
   today: Date,
   title: Int,
   term: Int,
-  first: Int,
+  handed: [HandOut],
 ) -> Bool {
   book = school.inventory.titles.get(title) else return false
   dates = school.calendar.terms.get(term) else return false
   courses = courses_using(school.courses, title)
+  held = handed.filter(row => row.class.first <= term <= row.class.last)
   need.stock.size == book.editions.size
     and (every at, edition in book.editions {
       need.stock[at] == edition.available(today, dates.starts)
     })
-    and need.demands.size == courses.size
+    and need.demands.size == courses.size + held.size
     and every at, demand in need.demands {
-      school.courses.get(courses[at]) is some(course)
-        and demand.students == course.students_in(term, first)
-        and demand.required == course.requires.edition
-        and demand.also_accepts == course.also_accepts
+      if at < courses.size {
+        school.courses.get(courses[at]) is some(course)
+          and demand.students == course.one_term_students(term)
+          and demand.required == course.requires.edition
+          and demand.also_accepts == course.also_accepts
+      } else {
+        row = held[at - courses.size]
+        demand.students == row.copies
+          and demand.required == row.edition
+          and demand.also_accepts.size == 0
+      }
     }
 }
 
@@ -158,21 +199,43 @@ fn plan_titles(school: School, today: Date, first: Size) -> List<TitlePlan> {
   proved require first <= school.calendar.terms.size
   claim result.size == school.inventory.titles.size
   claim every title, plan in result {
-    are_needs(plan.needs, school, today, title, first)
+    hand_out.is_complete(plan.handed, school.courses, courses_by_title(school)[title], first)
+      and are_needs(plan.needs, school, today, title, first, plan.handed)
       and orders.is_schedule(plan.bought, plan.needs, school.inventory.titles[title].editions.size)
   }
 
   var plans = List<TitlePlan>()
   for title, courses in courses_by_title(school) {
-    needs = List.filled_by(
-      school.calendar.terms.size - first,
-      at => need_in(school, today, title, courses, first + at, first),
-    )
-    bought = orders.schedule(needs, school.inventory.titles[title].editions.size)
-    plans.push(TitlePlan { courses, needs, bought })
+    plans.push(plan_title(school, today, title, courses, first))
   }
 
   plans
+}
+
+fn plan_title(school: School, today: Date, title: Size, courses: [Size], first: Size) -> TitlePlan {
+  proved require first <= school.calendar.terms.size, title < school.inventory.titles.size
+  proved require courses == courses_using(school.courses, title)
+  claim hand_out.is_complete(result.handed, school.courses, courses, first)
+  claim are_needs(result.needs, school, today, title, first, result.handed)
+  claim orders.is_schedule(
+    result.bought,
+    result.needs,
+    school.inventory.titles[title].editions.size,
+  )
+
+  one_term = needs_from(school, today, title, courses, first, [])
+  classes = hand_out.classes_of(school.courses, courses, first)
+  if classes.is_empty() {
+    unordered = one_term.map(need => sharing.share_out(need.stock, need.demands))
+    bought = orders.schedule(one_term, school.inventory.titles[title].editions.size)
+    return TitlePlan { courses, unordered, handed: [], needs: one_term, bought }
+  }
+
+  outlook = Outlook.of(one_term, classes)
+  handed = hand_out.list(school.courses, courses, first, outlook.hand_out)
+  needs = needs_from(school, today, title, courses, first, handed)
+  bought = orders.schedule_within(outlook.order, needs)
+  TitlePlan { courses, unordered: outlook.unordered, handed, needs, bought }
 }
 
 fn courses_by_title(school: School) -> List<List<Size>> {
@@ -191,28 +254,48 @@ fn courses_by_title(school: School) -> List<List<Size>> {
   users
 }
 
+fn needs_from(
+  school: School,
+  today: Date,
+  title: Size,
+  courses: [Size],
+  first: Size,
+  handed: [HandOut],
+) -> List<Need> {
+  proved require first <= school.calendar.terms.size
+  proved require courses == courses_using(school.courses, title)
+  claim are_needs(result, school, today, title, first, handed)
+
+  List.filled_by(
+    school.calendar.terms.size - first,
+    at => need_in(school, today, title, courses, first + at, handed),
+  )
+}
+
 fn need_in(
   school: School,
   today: Date,
   title: Size,
   courses: [Size],
   term: Size,
-  first: Size,
+  handed: [HandOut],
 ) -> Need {
   claim if courses == courses_using(school.courses, title) {
-    is_need(result, school, today, title, term, first)
+    is_need(result, school, today, title, term, handed)
   }
 
   starts = school.calendar.terms[term].starts
+  held = handed.filter(row => row.class.runs_in(term))
   Need {
     stock: school.inventory.titles[title].editions.map(edition => edition.available(today, starts)),
-    demands: courses.map(course => demand(school.courses[course], term, first)),
+    demands: courses.map(course => demand(school.courses[course], term))
+      + held.map(row => row.demand()),
   }
 }
 
-fn demand(course: school.Course, term: Size, first: Size) -> Demand {
+fn demand(course: school.Course, term: Size) -> Demand {
   Demand {
-    students: course.students_in(term, first),
+    students: course.one_term_students(term),
     required: course.requires.edition,
     also_accepts: course.also_accepts,
   }
@@ -221,10 +304,9 @@ fn demand(course: school.Course, term: Size, first: Size) -> Demand {
 fn outcomes_in(plans: [TitlePlan], term: Size) -> List<Outcome> {
   var outcomes = List<Outcome>()
   for plan in plans {
-    need = plan.needs[term]
-    books = sharing.share_out(need.stock, need.demands)
+    books = plan.unordered[term]
     for row, course in plan.courses {
-      students = need.demands[row].students
+      students = books.demands[row].students
       if students == 0 { continue }
       without_book = books.without_book(row)
       outcomes.push(Outcome { course, students, without_book, given: books.given[row] })

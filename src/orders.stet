@@ -59,8 +59,24 @@ pub fn schedule(terms: [Need], edition_count: Size) -> List<List<Size>> {
   require every term in terms { term.stock.size == edition_count }
   claim is_schedule(result, terms, edition_count)
 
-  nothing = List.filled(edition_count, Size(0))
-  whole_order = trimmed(fill_every_gap(terms, edition_count), nothing, terms)
+  trim_and_schedule(fill_every_gap(terms, edition_count), terms)
+}
+
+// The same, but it only buys copies that are in `order`, which has to be enough.
+pub fn schedule_within(order: [Size], terms: [Need]) -> List<List<Size>> {
+  require every term in terms { term.stock.size == order.size }
+  claim is_schedule(result, terms, order.size)
+
+  if worst_shortage(terms, order) > 0 { panic("the order isn't enough") }
+  trim_and_schedule(order, terms)
+}
+
+fn trim_and_schedule(order: [Size], terms: [Need]) -> List<List<Size>> {
+  proved require every term in terms { covers(order, term) }
+  claim is_schedule(result, terms, order.size)
+
+  nothing = List.filled(order.size, Size(0))
+  whole_order = trimmed(copy order, nothing, terms)
   var bought: List<List<Size>> = [copy nothing]
   for at, term in terms {
     invariant bought.size == at + 1 and bought[0] == nothing

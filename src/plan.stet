@@ -8,13 +8,14 @@ pub data Continuing { course: Size, first: Size, last: Size, students: u32 }
 
 pub data TermPlan {
   stock: List<Size>,
+  bought: List<Size>,  // on top of the stock, for this term or an earlier one
   demands: List<Demand>,
   classes: List<Continuing?>,  // by course
   given: List<List<Int>>,      // by course and then edition, including the copies that are kept
 }
 
 pub fn TermPlan.idle(self, edition: Size) -> Int {
-  @stock[edition] - @given.sum(row => row[edition])
+  @stock[edition] + @bought[edition] - @given.sum(row => row[edition])
 }
 
 pub fn TermPlan.without_book(self, course: Size) -> Int {
@@ -28,6 +29,7 @@ pub type Plan { pub readonly classes: List<Continuing>, pub readonly terms: List
 pub fn Plan.new(needs: [Need], take classes: List<Continuing>) -> Plan {
   var terms = needs.map(need => TermPlan {
     stock: need.stock,
+    bought: List.filled(need.stock.size, Size(0)),
     demands: need.demands,
     classes: List<Continuing?>.filled(need.demands.size, none),
     given: List.filled(need.demands.size, List.filled(need.stock.size, 0)),
@@ -91,6 +93,26 @@ fn Plan.close(edit self, term: Size, books: Allocation) {
     for edition, copies in row {
       @hand(term, course, edition, copies - @handed(term, course, edition))
     }
+  }
+}
+
+pub fn Plan.order(self) -> List<Size> { @terms[@terms.size - 1].bought }
+
+// Buys the required edition for whoever is short, from their class's first term.
+pub fn Plan.buy_for_everyone(edit self) {
+  var bought = @terms[0].bought
+  for term in 0..@terms.size {
+    for course, demand in copy @terms[term].demands {
+      if @terms[term].classes[course] is some(class) {
+        @terms[term].given[course] = @terms[class.first].given[course]
+      }
+
+      @terms[term].given[course][demand.required] += @terms[term].without_book(course)
+    }
+
+    @terms[term].bought = bought
+    for edition in 0..bought.size { bought[edition] += max(-@terms[term].idle(edition), 0) }
+    @terms[term].bought = bought
   }
 }
 

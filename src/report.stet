@@ -3,12 +3,24 @@ import printf
 import time { Date }
 import unicode { Align }
 import ./forecast { Forecast, Purchase, TermForecast }
+import ./hand_out { HandOut }
 import ./inventory { BookId }
 import ./school { School }
 
 pub fn render(school: School, forecast: Forecast) -> Text {
   var sections = introduction(school, forecast)
-  for term in forecast.terms { sections.append(term_sections(school, term, forecast.today)) }
+  handed = forecast.hand_outs.flat_map(rows => rows).sorted_by(row => row.course)
+  for at, term in forecast.terms {
+    sections.append(term_sections(school, term, forecast.today))
+    starting = handed.filter(row => row.class.first == forecast.begun.size + at)
+    sections.push(
+      titled(
+        "Hand out to continuing classes, counting the order:",
+        hand_out_table(school, starting),
+      )
+    )
+  }
+
   sections.append(whole_order(school, forecast.whole_order))
   sections.filter(section => not section.is_empty()).join("\n")
 }
@@ -108,6 +120,17 @@ fn substitutes(school: School, forecast: TermForecast) -> Text {
   }
 
   tabulate(["Course", "Book"], ["Copies"], rows)
+}
+
+fn hand_out_table(school: School, handed: [HandOut]) -> Text {
+  rows = handed.map(row => {
+    course = school.courses[row.course]
+    book = BookId { title: course.requires.title, edition: row.edition }
+    through = school.calendar.terms[row.class.last].name
+    numbered_row([course.name, through, book_name(school, book)], [row.copies])
+  })
+
+  tabulate(["Course", "Through", "Book"], ["Copies"], rows)
 }
 
 fn whole_order(school: School, purchases: [Purchase]) -> List<Text> {

@@ -21,8 +21,10 @@ CourseRow is csv.Csv
 EnrollmentRow is csv.Csv
 
 // The same students take a course in each term from `first` to `last`, which are positions in the
-// calendar. It's a continuing class if those differ.
+// calendar.
 pub data Class { first: Size, last: Size, students: u32 }
+
+pub fn Class.is_continuing(self) -> Bool { @first != @last }
 
 pub fn Class.runs_in(self, term: Int) -> Bool { @first <= term <= @last }
 
@@ -38,9 +40,8 @@ pub fn Course.class_in(self, term: Int) -> Class? {
   @classes.first_where(class => class.runs_in(term))
 }
 
-// A class that began before the term `first_coming` is left out.
-pub fn Course.students_in(self, term: Int, first_coming: Int) -> u32 {
-  if @class_in(term) is some(class) and class.first >= first_coming { class.students } else { 0 }
+pub fn Course.one_term_students(self, term: Int) -> u32 {
+  if @class_in(term) is some(class) and not class.is_continuing() { class.students } else { 0 }
 }
 
 pub data School { inventory: Inventory, calendar: Calendar, courses: List<Course> }
