@@ -116,6 +116,39 @@ pub fn Plan.buy_for_everyone(edit self) {
   }
 }
 
+// Changes the copies that a course has in just one term.
+pub data Step { term: Size, course: Size, edition: Size, copies: Int }
+
+// Takes the steps as many times as the plan has room for, which has to be at least once.
+pub fn Plan.repeat(edit self, steps: [Step]) {
+  before = steps.flat_map(step => @margins(step))
+  @apply(steps, 1)
+  after = steps.flat_map(step => @margins(step))
+  var limits = List<Int>()
+  for at, margin in after {
+    if margin < before[at] { limits.push(margin / (before[at] - margin)) }
+  }
+
+  @apply(steps, limits.min() else panic("the steps change nothing"))
+}
+
+fn Plan.apply(edit self, steps: [Step], times: Int) {
+  for step in steps {
+    @terms[step.term].given[step.course][step.edition] += step.copies * times
+  }
+}
+
+// The numbers that a step changes and that mustn't fall below zero.
+fn Plan.margins(self, step: Step) -> List<Int> {
+  now = @terms[step.term]
+  var margins: List<Int> = [now.idle(step.edition), now.without_book(step.course)]
+  for term in step.term..min(step.term + 2, @terms.size) {
+    margins.push(@handed(term, step.course, step.edition))
+  }
+
+  margins
+}
+
 // Each class has at least the copies of each edition that it had in its term before. An allocation
 // gives no copy to two students, so nobody else has them meanwhile.
 pub fn are_kept(books: [Allocation], classes: [Continuing]) -> Bool {

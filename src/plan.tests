@@ -31,3 +31,13 @@ test "a first plan spreads each term's shortage, with kept copies counted as ser
     expect rows.map(row => row.sum()) == year.fair_shares(given, term)
   }
 }
+
+test "steps are repeated until a class would lose a copy that it keeps" {
+  var plan = plan_beside(40, [30, 25])
+  expect plan.terms[1].given == [[22], [18]]
+  plan.repeat([
+    Step { term: 1, course: 0, edition: 0, copies: -1 },
+    Step { term: 1, course: 1, edition: 0, copies: 1 },
+  ])
+  expect plan.terms[1].given == [[20], [20]]
+}

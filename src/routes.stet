@@ -1,0 +1,115 @@
+// Finds the cheapest ways for one term's one-term classes to free a copy of each edition.
+import ./plan { Step, TermPlan }
+
+// The fields are changes to the term's totals, and the earlier ones matter more.
+pub data Cost {
+  short: Int = 0,
+  displaced: Int = 0,  // students who lose their book, even if another student gains one
+  substitutes: Int = 0,
+  links: Int = 0,  // Short routes go first, so that one copy isn't moved back and forth.
+}
+
+pub Cost is Ordered
+
+pub fn Cost.plus(self, other: Cost) -> Cost {
+  Cost {
+    short: @short + other.short,
+    displaced: @displaced + other.displaced,
+    substitutes: @substitutes + other.substitutes,
+    links: @links + other.links,
+  }
+}
+
+// A student of the course gives up one edition and takes another, and either may be "no book". With
+// no course, it's the shelf that gives up an idle copy or takes a spare one.
+data Link { course: Size?, gives_up: Size, takes: Size, cost: Cost }
+
+// The lists are by edition, and have one more place at the end, for "no book".
+pub type Routes { term: Size, costs: List<Cost?>, first_links: List<Link?> }
+
+// The classes get a copy of `offered` in return, if there is one. This is the Bellman-Ford
+// algorithm, so they must already have as many books as they can, with the fewest substitutes.
+pub fn Routes.new(terms: [TermPlan], term: Size, offered: Size?) -> Routes {
+  no_book = terms[term].stock.size
+  var costs = List<Cost?>.filled(no_book + 1, none)
+  var first_links = List<Link?>.filled(no_book + 1, none)
+  costs[offered else no_book] = Cost {}
+  links = links_in(terms[term])
+  for _ in 0..=no_book {
+    var is_settled = true
+    for link in links {
+      rest = costs[link.takes] else continue
+      cost = rest.plus(link.cost)
+      if costs[link.gives_up] is some(known) and known <= cost { continue }
+      costs[link.gives_up] = cost
+      first_links[link.gives_up] = link
+      is_settled = false
+    }
+
+    if is_settled { return Routes { term, costs, first_links } }
+  }
+
+  panic("the one-term classes' books could be handed out better")
+}
+
+fn links_in(term: TermPlan) -> List<Link> {
+  no_book = term.stock.size
+  var links = List<Link>()
+  for edition in 0..no_book {
+    cost = Cost { links: 1 }
+    links.push(Link { course: none, gives_up: no_book, takes: edition, cost })
+    if term.idle(edition) > 0 {
+      links.push(Link { course: none, gives_up: edition, takes: no_book, cost })
+    }
+  }
+
+  for course, row in term.given {
+    if term.classes[course] is not none { continue }
+    if term.without_book(course) > 0 {
+      add_takes(edit links, term, course, no_book, Cost { short: -1, links: 1 })
+    }
+
+    for gives_up, copies in row {
+      if copies == 0 { continue }
+      cost = Cost { substitutes: -term.demands[course].substitutes_per_copy(gives_up), links: 1 }
+      add_takes(edit links, term, course, gives_up, cost)
+      links.push(Link {
+        course,
+        gives_up,
+        takes: no_book,
+        cost: Cost { ..cost, short: 1, displaced: 1 },
+      })
+    }
+  }
+
+  links
+}
+
+fn add_takes(edit links: List<Link>, term: TermPlan, course: Size, gives_up: Size, cost: Cost) {
+  demand = term.demands[course]
+  links.push(Link { course, gives_up, takes: demand.required, cost })
+  for takes in demand.also_accepts {
+    links.push(Link { course, gives_up, takes, cost: cost.plus(Cost { substitutes: 1 }) })
+  }
+}
+
+// Returns none if continuing classes have all the edition's copies.
+pub fn Routes.cost(self, edition: Size) -> Cost? { @costs[edition] }
+
+pub fn Routes.steps(self, edition: Size) -> List<Step> {
+  no_book = @costs.size - 1
+  var steps = List<Step>(), next = edition
+  while @first_links[next] is some(link) {
+    next = link.takes
+    course = link.course else continue
+    if link.gives_up != no_book {
+      steps.push(Step { term: @term, course, edition: link.gives_up, copies: -1 })
+    }
+
+    if next != no_book {
+      steps.push(Step { term: @term, course, edition: next, copies: 1 })
+    }
+  }
+
+  steps
+}
