@@ -2,6 +2,7 @@
 import ./allocation { Allocation }
 import ./orders { Need }
 import ./plan { Continuing, Plan }
+import ./switches
 
 pub data Outlook {
   unordered: List<Allocation>,  // by term, if nothing is ordered
@@ -13,7 +14,8 @@ pub data Outlook {
 pub fn Outlook.of(needs: [Need], classes: [Continuing]) -> Outlook {
   claim plan.are_kept(result.unordered, classes)
 
-  unordered = Plan(needs, copy classes)
+  var unordered = Plan(needs, copy classes)
+  switches.settle(edit unordered)
   var ordered = copy unordered
   ordered.buy_for_everyone()
   Outlook {

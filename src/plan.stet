@@ -3,6 +3,7 @@
 import ./allocation { Allocation, Demand }
 import ./orders { Need }
 import ./sharing
+import ./substitutes
 
 pub data Continuing { course: Size, first: Size, last: Size, students: u32 }
 
@@ -51,6 +52,8 @@ pub fn Plan.new(needs: [Need], take classes: List<Continuing>) -> Plan {
   plan
 }
 
+pub fn Plan.edition_count(self) -> Size { @terms[0].stock.size }
+
 // The copies that a course is handed in this term, and doesn't have from the one before.
 pub fn Plan.handed(self, term: Size, course: Size, edition: Size) -> Int {
   keeps = @terms[term].classes[course] is some(class) and class.first < term
@@ -92,6 +95,44 @@ fn Plan.close(edit self, term: Size, books: Allocation) {
     if books.demands[course].students == 0 { continue }
     for edition, copies in row {
       @hand(term, course, edition, copies - @handed(term, course, edition))
+    }
+  }
+}
+
+// Has each term's copies that aren't kept serve as many students as possible, and gives its
+// one-term classes the fewest substitutes. A continuing class's copies only change if more are then
+// served, in that term or an earlier one.
+pub fn Plan.refill(edit self) {
+  for term in 0..@terms.size {
+    @take_back_excess(term)
+    @refill_one_term_classes(term)
+    var books = @reopen(term, _ => true)
+    short = books.shortage()
+    sharing.serve_most(edit books)
+    if books.shortage() == short { continue }
+    @close(term, books)
+    @refill_one_term_classes(term)
+  }
+}
+
+fn Plan.refill_one_term_classes(edit self, term: Size) {
+  var books = @reopen(term, course => @terms[term].classes[course] is none)
+  sharing.serve_most(edit books)
+  substitutes.minimize(edit books)
+  @close(term, books)
+}
+
+// Once a class is handed more in an earlier term, this one may hand out copies that the class
+// doesn't need or the school doesn't have.
+fn Plan.take_back_excess(edit self, term: Size) {
+  courses = List.filled_by(@terms[term].demands.size, course => course)
+  one_term_first = courses.sorted_by(course => @terms[term].classes[course] is not none)
+  for course in one_term_first {
+    for edition in 0..@edition_count() {
+      handed = @handed(term, course, edition)
+      if handed == 0 { continue }
+      excess = max(-@terms[term].without_book(course), -@terms[term].idle(edition))
+      if excess > 0 { @hand(term, course, edition, -min(excess, handed)) }
     }
   }
 }

@@ -357,3 +357,47 @@ test "a student who is short at first gets a copy that comes back from loan" {
 
     """
 }
+
+test "a class takes a substitute from the start, to spare a stricter course later" {
+  files = samples.files(
+    books: "Algebra,2nd,25\nAlgebra,3rd,25",
+    courses: "Algebra I,Algebra,3rd,2nd\nAlgebra Review,Algebra,3rd,2nd\nHonors Algebra,Algebra,3rd,",
+    enrollment: "Fall,Algebra I,25,Spring\nFall,Algebra Review,25,\nSpring,Honors Algebra,15,",
+    has_through: true,
+  )
+  expect report_on("2027-06-15", files) == """
+    Textbook forecast as of 2027-06-15
+    Shortages are what would happen if nothing were ordered.
+
+    == Fall: 2027-09-01 to 2027-12-17 ==
+
+    Students without a book: 0 of 50
+
+    Courses that would use another edition:
+      Course          Book           Copies
+      Algebra I       Algebra (2nd)      15
+      Algebra Review  Algebra (2nd)      10
+
+    Nothing to order.
+
+    Hand out to continuing classes, counting the order:
+      Course     Through  Book           Copies
+      Algebra I  Spring   Algebra (2nd)      15
+      Algebra I  Spring   Algebra (3rd)      10
+
+    == Spring: 2028-01-10 to 2028-05-26 ==
+
+    Students without a book: 0 of 40
+
+    Courses that would use another edition:
+      Course     Book           Copies
+      Algebra I  Algebra (2nd)      15
+
+    Nothing to order.
+
+    == All terms ==
+
+    Nothing to order.
+
+    """
+}

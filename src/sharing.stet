@@ -98,8 +98,7 @@ pub fn least_shortage(stock: [Size], demands: [Demand]) -> Int {
   }
 
   var books = Allocation(copy stock, copy demands)
-  for course, demand in demands { _ = top_up(edit books, course, demand.students) }
-  if not books.has_bottleneck(scarce_editions(books)) { panic("more students could have a book") }
+  serve_most(edit books)
   prove every is_scarce: List<Bool> {
     if is_scarce.size == stock.size {
       allocation.excess(stock, demands, is_scarce) <= allocation.shortage_of(books)
@@ -109,6 +108,22 @@ pub fn least_shortage(stock: [Size], demands: [Demand]) -> Int {
   }
 
   books.shortage()
+}
+
+// Gives books to as many more students as possible, whoever they are.
+pub fn serve_most(edit books: Allocation) {
+  claim books.stock == old books.stock and books.demands == old books.demands
+  claim allocation.is_best(books)
+  claim any is_scarce: List<Bool> {
+    is_scarce.size == books.stock.size
+      and allocation.excess(books.stock, books.demands, is_scarce) == allocation.shortage_of(books)
+  }
+
+  for course in 0..books.demands.size {
+    _ = top_up(edit books, course, books.demands[course].students)
+  }
+
+  if not books.has_bottleneck(scarce_editions(books)) { panic("more students could have a book") }
 }
 
 // Decides how many books each course gets. Each edition goes first to the courses that require it,

@@ -84,6 +84,7 @@ pub fn Year.fair_shares(self, given: [Given], term: Int) -> List<Int> {
 }
 
 // Continuing students keep their copies, and the other copies serve as many students as possible.
+// The one-term classes have no substitute that they could do without.
 pub fn Year.expect_right_sharing(self, given: [Given]) {
   for class in @classes {
     for term in class.first..class.last {
@@ -93,7 +94,94 @@ pub fn Year.expect_right_sharing(self, given: [Given]) {
     }
   }
 
+  var substitutes = 0
   for term, rows in given {
     expect rows.sum(row => row.sum()) == @fair_shares(given, term).sum()
+    for course in 0..rows.size { substitutes += @substitutes(given, term, course) }
+  }
+
+  expect @fewest_substitutes(given) == substitutes
+}
+
+// A continuing student's other edition, from the term in which the student gets a book.
+data Change { class: Continuing, first: Int, from: Int, to: Int }
+
+fn Year.changes(self, given: [Given]) -> List<Change> {
+  var changes = List<Change>()
+  for class in @classes {
+    for first in class.first..=class.last {
+      for from, copies in given[first][class.course] {
+        before = if first == class.first { 0 } else { given[first - 1][class.course][from] }
+        for to in 0..@stock[0].size {
+          if copies > before and to != from and @courses[first][class.course].can_use(to) {
+            changes.push(Change { class, first, from, to })
+          }
+        }
+      }
+    }
+  }
+
+  changes
+}
+
+fn changed(take given: List<Given>, change: Change) -> List<Given> {
+  for term in change.first..=change.class.last {
+    given[term][change.class.course][change.from] -= 1
+    given[term][change.class.course][change.to] += 1
+  }
+
+  given
+}
+
+// What the continuing classes leave in each term, or none if they have more than there is.
+fn Year.left_over(self, given: [Given]) -> List<List<Size>>? {
+  var stock = copy @stock
+  for term, rows in given {
+    for class in @running(term) {
+      for edition, copies in rows[class.course] {
+        stock[term][edition] = try Size.of(stock[term][edition] - copies)
+      }
+    }
+  }
+
+  stock
+}
+
+// Each term's one-term students who go without, if their books are handed out afresh.
+fn Year.least_short(self, given: [Given]) -> List<Int>? {
+  stock = try @left_over(given)
+  List.filled_by(stock.size, term => model.unavoidable_shortage(stock[term], @one_term(term)))
+}
+
+// The substitutes in all the terms, if each one-term class is handed as many books afresh.
+fn Year.fewest_substitutes(self, given: [Given]) -> Int? {
+  var total = 0
+  for term, stock in try @left_over(given) {
+    var served = copy @courses[term]
+    for course, row in given[term] { served[course].students = row.sum() }
+    for class in @running(term) {
+      total += @substitutes(given, term, class.course)
+      served[class.course].students = 0
+    }
+
+    if model.unavoidable_shortage(stock, served) > 0 { return none }
+    total += model.fewest_substitutes(stock, served, served.map(course => Int(course.students)))
+  }
+
+  total
+}
+
+fn Year.substitutes(self, given: [Given], term: Int, course: Int) -> Int {
+  given[term][course].sum() - given[term][course][@courses[term][course].required]
+}
+
+pub fn Year.expect_no_better_edition(self, given: [Given]) {
+  short = @least_short(given) else panic("a copy has two students")
+  fewest = @fewest_substitutes(given) else panic("a copy has two students")
+  for change in @changes(given) {
+    other = changed(copy given, change)
+    other_short = @least_short(other) else continue
+    expect other_short == short or any term, count in other_short { count > short[term] }
+    if @fewest_substitutes(other) is some(count) { expect count >= fewest }
   }
 }

@@ -1,0 +1,81 @@
+// Improves a plan by giving continuing students other editions.
+import ./plan { Plan, Step }
+import ./routes { Cost, Routes }
+
+// A student who is handed a copy in the term `first` gets another edition in its place.
+data Switch { course: Size, first: Size, last: Size, gives_up: Size, takes: Size }
+
+// Goes on until each term serves as many as it can, and no one switch leaves fewer students short
+// or saves a substitute. It ends because each change lowers some term's shortage and no earlier
+// term's rises, or else leaves the shortages alone and lowers the number of substitutes.
+pub fn settle(edit plan: Plan) {
+  loop {
+    plan.refill()
+    if not make_switches(edit plan) { return }
+  }
+}
+
+// Returns false if no switch helps.
+fn make_switches(edit plan: Plan) -> Bool {
+  var has_switched = false
+  for edition in 0..plan.edition_count() {
+    var routes = routes_for(plan, edition)
+    for switch in switches_from(plan, edition) {
+      while switch.helps(plan, routes) {
+        plan.repeat(switch.steps(routes))
+        for term in switch.first..=switch.last { routes[term] = Routes(plan.terms, term, edition) }
+        has_switched = true
+      }
+    }
+  }
+
+  has_switched
+}
+
+fn routes_for(plan: Plan, offered: Size?) -> List<Routes> {
+  List.filled_by(plan.terms.size, term => Routes(plan.terms, term, offered))
+}
+
+fn switches_from(plan: Plan, gives_up: Size) -> List<Switch> {
+  var switches = List<Switch>()
+  for class in plan.classes {
+    demand = plan.terms[class.first].demands[class.course]
+    permitted = [demand.required] + copy demand.also_accepts
+    for first in class.first..=class.last {
+      if plan.handed(first, class.course, gives_up) == 0 { continue }
+      for takes in permitted {
+        if takes == gives_up { continue }
+        switches.push(Switch { course: class.course, first, last: class.last, gives_up, takes })
+      }
+    }
+  }
+
+  switches
+}
+
+// No term has more students short. Some term has fewer, or else every course has as many books and
+// there are fewer substitutes.
+fn Switch.helps(self, plan: Plan, routes: [Routes]) -> Bool {
+  if plan.handed(@first, @course, @gives_up) == 0 { return false }
+  demand = plan.terms[@first].demands[@course]
+  own = demand.substitutes_per_copy(@takes) - demand.substitutes_per_copy(@gives_up)
+  var total = Cost { substitutes: own * (@last - @first + 1) }
+  for term in @first..=@last {
+    cost = routes[term].cost(@takes) else return false
+    if cost.short > 0 { return false }
+    total = total.plus(cost)
+  }
+
+  total < Cost {}
+}
+
+fn Switch.steps(self, routes: [Routes]) -> List<Step> {
+  var steps = List<Step>()
+  for term in @first..=@last {
+    steps.push(Step { term, course: @course, edition: @gives_up, copies: -1 })
+    steps.push(Step { term, course: @course, edition: @takes, copies: 1 })
+    steps.append(routes[term].steps(@takes))
+  }
+
+  steps
+}
