@@ -18,9 +18,29 @@ pub fn Outlook.of(needs: [Need], classes: [Continuing]) -> Outlook {
   switches.settle(edit unordered)
   var ordered = copy unordered
   ordered.buy_for_everyone()
+  settle_order(edit ordered)
+
+  // The spare copies can let classes swap editions, and so find a plan that needs no order after
+  // all.
+  if ordered.order().sum() == 0 { unordered = ordered }
   Outlook {
     unordered: unordered.allocations(),
     order: ordered.order(),
     hand_out: classes.map(class => ordered.terms[class.first].given[class.course]),
+  }
+}
+
+// Goes on until no copy can be left off or come later, and no switch saves a substitute with the
+// copies that have come by then. The order only shrinks, so it never names a new edition.
+fn settle_order(edit plan: Plan) {
+  loop {
+    plan.restock(orders.schedule_within(plan.order(), plan.pinned_needs())[1..])
+    before = copy plan
+    plan.restock(List.filled(plan.terms.size, plan.order()))
+    if switches.cut_order(edit plan) { continue }
+
+    plan = before
+    switches.settle(edit plan)
+    if plan == before { return }
   }
 }

@@ -157,8 +157,30 @@ pub fn Plan.buy_for_everyone(edit self) {
   }
 }
 
-// Changes the copies that a course has in just one term.
-pub data Step { term: Size, course: Size, edition: Size, copies: Int }
+// `bought` has each term's bought copies, which have to cover what continuing classes have.
+pub fn Plan.restock(edit self, bought: [List<Size>]) {
+  for term, copies in bought { @terms[term].bought = copies }
+  @refill()
+}
+
+// What each term needs, if continuing students can use only the editions that they have.
+pub fn Plan.pinned_needs(self) -> List<Need> {
+  @terms.map(term => {
+    var demands = copy term.demands
+    for course, row in term.given {
+      if term.classes[course] is none { continue }
+      demands[course].students = 0
+      for required, copies in row {
+        if copies > 0 { demands.push(Demand { students: u32(copies), required }) }
+      }
+    }
+
+    Need { stock: term.stock, demands }
+  })
+}
+
+// Changes the copies that a course has in just one term, or with no course, those that are bought.
+pub data Step { term: Size, course: Size?, edition: Size, copies: Int }
 
 // Takes the steps as many times as the plan has room for, which has to be at least once.
 pub fn Plan.repeat(edit self, steps: [Step]) {
@@ -173,21 +195,33 @@ pub fn Plan.repeat(edit self, steps: [Step]) {
   @apply(steps, limits.min() else panic("the steps change nothing"))
 }
 
-fn Plan.apply(edit self, steps: [Step], times: Int) {
+pub fn Plan.apply(edit self, steps: [Step], times: Int) {
   for step in steps {
-    @terms[step.term].given[step.course][step.edition] += step.copies * times
+    edit term = @terms[step.term]
+    match step.course {
+      some(course) => term.given[course][step.edition] += step.copies * times
+      none => term.bought[step.edition] += step.copies * times
+    }
   }
 }
 
 // The numbers that a step changes and that mustn't fall below zero.
 fn Plan.margins(self, step: Step) -> List<Int> {
   now = @terms[step.term]
-  var margins: List<Int> = [now.idle(step.edition), now.without_book(step.course)]
+  var margins: List<Int> = [now.idle(step.edition)]
+  if step.course is some(course) { margins.push(now.without_book(course)) }
   for term in step.term..min(step.term + 2, @terms.size) {
-    margins.push(@handed(term, step.course, step.edition))
+    margins.push(match step.course {
+      some(course) => @handed(term, course, step.edition)
+      none => @delivered(term, step.edition)
+    })
   }
 
   margins
+}
+
+fn Plan.delivered(self, term: Size, edition: Size) -> Int {
+  @terms[term].bought[edition] - if term > 0 { @terms[term - 1].bought[edition] } else { 0 }
 }
 
 // Each class has at least the copies of each edition that it had in its term before. An allocation

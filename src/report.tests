@@ -401,3 +401,25 @@ test "a class takes a substitute from the start, to spare a stricter course late
 
     """
 }
+
+test "a class is handed an edition that has to be bought anyway, so that its own needn't be" {
+  files = year_of(
+    books: "Art,1st,0\nArt,2nd,0",
+    courses: "Drawing,Art,2nd,1st\nPainting,Art,1st,",
+    enrollment: "Fall,Drawing,9,Winter\nSpring,Painting,6,",
+  )
+  text = report_on("2027-06-15", files)
+  expect text.contains("Winter   Art (1st)       6\n  Drawing  Winter   Art (2nd)       3\n")
+  expect text.contains("Order 9 copies in all:")
+}
+
+test "a copy isn't brought forward just to save a substitute" {
+  files = year_of(
+    books: "Art,1st,9\nArt,2nd,0",
+    courses: "Drawing,Art,2nd,1st\nPainting,Art,2nd,",
+    enrollment: "Fall,Drawing,9,Winter\nSpring,Painting,6,",
+  )
+  text = report_on("2027-06-15", files)
+  expect text.contains("  Drawing  Winter   Art (1st)       9\n")
+  expect text.contains("Order 6 copies, to arrive before 2028-03-20:")
+}

@@ -96,6 +96,9 @@ fn add_takes(edit links: List<Link>, term: TermPlan, course: Size, gives_up: Siz
 // Returns none if continuing classes have all the edition's copies.
 pub fn Routes.cost(self, edition: Size) -> Cost? { @costs[edition] }
 
+// A copy can be freed without anyone losing a book.
+pub fn Routes.can_free(self, edition: Size) -> Bool { @costs[edition]?.displaced == 0 }
+
 pub fn Routes.steps(self, edition: Size) -> List<Step> {
   no_book = @costs.size - 1
   var steps = List<Step>(), next = edition

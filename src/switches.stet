@@ -32,6 +32,67 @@ fn make_switches(edit plan: Plan) -> Bool {
   has_switched
 }
 
+// Makes the switches that let copies be left off the order, and returns false if there's none. The
+// plan has to serve everyone, and have its whole order from the first term on.
+pub fn cut_order(edit plan: Plan) -> Bool {
+  var has_cut = false, spare = routes_for(plan, none)
+  for edition in 0..plan.edition_count() {
+    var routes = routes_for(plan, edition)
+    for switch in switches_from(plan, edition) {
+      for ordered in 0..plan.edition_count() {
+        while switch.may_free(ordered, plan, routes, spare) {
+          steps = switch.steps_to_leave_off(ordered, edit plan, routes) else break
+          plan.repeat(steps)
+          routes = routes_for(plan, edition)
+          spare = routes_for(plan, none)
+          has_cut = true
+        }
+      }
+    }
+  }
+
+  has_cut
+}
+
+// A quick test that the switch can be made, and would free a copy of the ordered edition in each
+// term that has none to spare. If there's no such term, the copy can be left off without a switch.
+fn Switch.may_free(self, ordered: Size, plan: Plan, routes: [Routes], spare: [Routes]) -> Bool {
+  if plan.terms[0].bought[ordered] == 0 or plan.handed(@first, @course, @gives_up) == 0 {
+    return false
+  }
+
+  for term in 0..spare.size {
+    is_switched = @first <= term <= @last
+    if is_switched and not routes[term].can_free(@takes) { return false }
+    if spare[term].can_free(ordered) { continue }
+    if not (is_switched and spare[term].can_free(@takes) and routes[term].can_free(ordered)) {
+      return false
+    }
+  }
+
+  spare.any(term => not term.can_free(ordered))
+}
+
+// Tries the switch, and leaves the plan as it was.
+fn Switch.steps_to_leave_off(
+  self,
+  ordered: Size,
+  edit plan: Plan,
+  routes: [Routes],
+) -> List<Step>? {
+  var steps = @steps(routes)
+  plan.apply(steps, 1)
+  spare = routes_for(plan, none)
+  plan.apply(steps, -1)
+  for term, each in spare {
+    if not each.can_free(ordered) { return none }
+    steps.append(each.steps(ordered))
+    steps.push(Step { term, course: none, edition: ordered, copies: -1 })
+  }
+
+  steps
+}
+
 fn routes_for(plan: Plan, offered: Size?) -> List<Routes> {
   List.filled_by(plan.terms.size, term => Routes(plan.terms, term, offered))
 }

@@ -185,3 +185,76 @@ pub fn Year.expect_no_better_edition(self, given: [Given]) {
     if @fewest_substitutes(other) is some(count) { expect count >= fewest }
   }
 }
+
+// `shown` is the forecast with no order. `hand_out` is by class and then edition, and `bought` has
+// the copies that have come by each term.
+pub fn Year.expect_right_order(self, shown: [Given], hand_out: [List<Int>], bought: [List<Size>]) {
+  given = @following(hand_out)
+  expect @buying(bought).serves_all(given)
+  @buying(bought).expect_no_better_edition(given)
+
+  // No copy comes before the term that needs it.
+  for term, copies in bought {
+    for edition, count in copies {
+      if count == if term == 0 { 0 } else { bought[term - 1][edition] } { continue }
+      var later = copy bought
+      later[term][edition] -= 1
+      expect not @buying(later).serves_all(given)
+    }
+  }
+
+  order = bought[bought.size - 1]
+  wanted = @required_by_short_courses(shown)
+  for edition, count in order {
+    if count == 0 { continue }
+    expect wanted.has(edition)
+    var fewer = copy order
+    fewer[edition] -= 1
+    poorer = @buying(List.filled(bought.size, fewer))
+    expect not poorer.serves_all(given)
+    for change in @changes(given) { expect not poorer.serves_all(changed(copy given, change)) }
+  }
+
+  expect (order.sum() == 0) == wanted.is_empty()
+  if wanted.is_empty() {
+    for at, class in @classes { expect hand_out[at] == shown[class.first][class.course] }
+  }
+}
+
+// Every student has a book. The one-term classes' editions mean nothing, as the checks choose
+// afresh.
+fn Year.following(self, hand_out: [List<Int>]) -> List<Given> {
+  var given = @courses.map(courses => courses.map(course => List.filled(1, Int(course.students))))
+  for at, class in @classes {
+    expect hand_out[at].sum() == class.students
+    for edition, copies in hand_out[at] {
+      expect copies == 0 or @courses[class.first][class.course].can_use(edition)
+    }
+
+    for term in class.first..=class.last { given[term][class.course] = hand_out[at] }
+  }
+
+  given
+}
+
+fn Year.buying(self, bought: [List<Size>]) -> Year {
+  var year = copy self
+  for term, copies in bought {
+    for edition, count in copies { year.stock[term][edition] += count }
+  }
+
+  year
+}
+
+fn Year.serves_all(self, given: [Given]) -> Bool { @least_short(given)?.sum() == 0 }
+
+fn Year.required_by_short_courses(self, given: [Given]) -> Set<Int> {
+  var editions = Set<Int>()
+  for term, courses in @courses {
+    for at, course in courses {
+      if given[term][at].sum() < course.students { editions.add(course.required) }
+    }
+  }
+
+  editions
+}
