@@ -15,7 +15,7 @@ pub fn Outlook.of(needs: [Need], classes: [Continuing]) -> Outlook {
   claim plan.are_kept(result.unordered, classes)
 
   var unordered = Plan(needs, copy classes)
-  switches.settle(edit unordered)
+  settle_fairly(edit unordered)
   var ordered = copy unordered
   ordered.buy_for_everyone()
   settle_order(edit ordered)
@@ -30,6 +30,25 @@ pub fn Outlook.of(needs: [Need], classes: [Continuing]) -> Outlook {
   }
 }
 
+// Switching editions changes what's kept, and so the fair shares, which may call for more switches.
+// The two needn't ever agree. After this many tries, the rules on editions have the last word.
+const max_respreads = 32
+
+// A switch that takes a book from another student is the last resort. Its class is then left out
+// when that term is spread again, or the switch would just be undone.
+fn settle_fairly(edit plan: Plan) {
+  var fixed = Set<(Size, Size)>()
+  for _ in 0..max_respreads {
+    _ = switches.settle(edit plan, may_displace: false)
+    if plan.respread(fixed) { continue }
+    displacing = switches.settle(edit plan, may_displace: true)
+    if displacing.is_empty() { return }
+    fixed.add_all(displacing)
+  }
+
+  _ = switches.settle(edit plan, may_displace: true)
+}
+
 // Goes on until no copy can be left off or come later, and no switch saves a substitute with the
 // copies that have come by then. The order only shrinks, so it never names a new edition.
 fn settle_order(edit plan: Plan) {
@@ -40,7 +59,7 @@ fn settle_order(edit plan: Plan) {
     if switches.cut_order(edit plan) { continue }
 
     plan = before
-    switches.settle(edit plan)
+    _ = switches.settle(edit plan, may_displace: false)
     if plan == before { return }
   }
 }

@@ -22,6 +22,7 @@ test "a random year's plans keep all the rules" (seed: u64) {
     outlook = Outlook.of(year.needs(), year.classes)
     given = outlook.unordered.map(books => books.given)
     year.expect_right_sharing(given)
+    year.expect_fair(given)
     year.expect_no_better_edition(given)
     year.expect_right_order(given, outlook.hand_out, deliveries(year, outlook))
   }

@@ -111,3 +111,25 @@ test "a continuing class counts in each of its terms" {
   files = samples.files("Art,1st,2", "Drawing,Art,1st,", "Fall,Drawing,5,Spring", has_through: true)
   expect forecast_on("2027-06-15", files).shortages() == [[3], [3]]
 }
+
+test "the copies that a switch frees are spread fairly" {
+  files = samples.files(
+    "Art,1st,6\nArt,2nd,10",
+    "Drawing,Art,2nd,1st\nPainting,Art,2nd,\nPottery,Art,2nd,",
+    "Fall,Drawing,10,Spring\nSpring,Painting,20,\nSpring,Pottery,10,",
+    has_through: true,
+  )
+  expect forecast_on("2027-06-15", files).shortages() == [[0], [0, 16, 8]]
+}
+
+// Fairly spread, the fall's shortages would be 5, 5, 0 and 0, and Painting would be short in
+// spring.
+test "easing a later term comes before spreading an earlier one fairly" {
+  files = samples.files(
+    "Art,1st,10\nArt,2nd,10",
+    "Drawing,Art,2nd,1st\nPainting,Art,2nd,\nPottery,Art,1st,\nWeaving,Art,1st,",
+    "Fall,Drawing,10,Spring\nFall,Painting,10,\nFall,Pottery,6,\nFall,Weaving,4,\nSpring,Painting,10,",
+    has_through: true,
+  )
+  expect forecast_on("2027-06-15", files).shortages() == [[5, 0, 3, 2], [0, 0]]
+}

@@ -115,6 +115,29 @@ pub fn Plan.refill(edit self) {
   }
 }
 
+// Spreads each term's shortage fairly again, and returns false if that changes nothing. In a term
+// that isn't fair already, the courses that `fixed` pairs with it are left as they are.
+pub fn Plan.respread(edit self, fixed: Set<(Size, Size)>) -> Bool {
+  before = copy self
+  for term in 0..@terms.size {
+    @take_back_excess(term)
+    if @fairer(term, _ => true) is none { continue }
+    if @fairer(term, course => not fixed.has((Size(term), course))) is some(books) {
+      @close(term, books)
+    }
+  }
+
+  self != before
+}
+
+fn Plan.fairer(self, term: Size, is_open: fn(Size) -> Bool) -> Allocation? {
+  before = @reopen(term, is_open)
+  if before.shortage() == 0 { return none }
+  var books = copy before
+  sharing.respread(edit books)
+  if books.given == before.given { none } else { books }
+}
+
 fn Plan.refill_one_term_classes(edit self, term: Size) {
   var books = @reopen(term, course => @terms[term].classes[course] is none)
   sharing.serve_most(edit books)

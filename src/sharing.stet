@@ -144,6 +144,26 @@ pub fn fair_shares(stock: [Size], demands: [Demand]) -> Allocation {
   books
 }
 
+// Gives each course its fair number of books, moving only the copies that it has to.
+pub fn respread(edit books: Allocation) {
+  fair = fair_shares(books.stock, books.demands)
+  for course in 0..fair.demands.size {
+    for edition in 0..fair.stock.size {
+      excess = min(
+        books.served(course) - fair.served(course),
+        books.given[course][edition] - fair.given[course][edition],
+      )
+      if excess > 0 { books.take_back(course, edition, excess) }
+    }
+  }
+
+  for course in 0..fair.demands.size {
+    if not top_up(edit books, course, fair.served(course)) {
+      panic("the fair shares fit the stock")
+    }
+  }
+}
+
 // Flags the editions that a course that's short could draw on, directly or by others' switching.
 fn scarce_editions(books: Allocation) -> List<Bool> {
   var short = List<Size>()

@@ -8,20 +8,29 @@ data Switch { course: Size, first: Size, last: Size, gives_up: Size, takes: Size
 // Goes on until each term serves as many as it can, and no one switch leaves fewer students short
 // or saves a substitute. It ends because each change lowers some term's shortage and no earlier
 // term's rises, or else leaves the shortages alone and lowers the number of substitutes.
-pub fn settle(edit plan: Plan) {
+//
+// Unless `may_displace`, no switch costs another student a book in the term when it's made. It
+// returns the term and the course of each switch that does.
+pub fn settle(edit plan: Plan, may_displace: Bool) -> Set<(Size, Size)> {
+  var displacing = Set<(Size, Size)>()
   loop {
     plan.refill()
-    if not make_switches(edit plan) { return }
+    if not make_switches(edit plan, may_displace, edit displacing) { return displacing }
   }
 }
 
 // Returns false if no switch helps.
-fn make_switches(edit plan: Plan) -> Bool {
+fn make_switches(edit plan: Plan, may_displace: Bool, edit displacing: Set<(Size, Size)>) -> Bool {
   var has_switched = false
   for edition in 0..plan.edition_count() {
     var routes = routes_for(plan, edition)
     for switch in switches_from(plan, edition) {
       while switch.helps(plan, routes) {
+        if not routes[switch.first].can_free(switch.takes) {
+          if not may_displace { break }
+          displacing.add((switch.first, switch.course))
+        }
+
         plan.repeat(switch.steps(routes))
         for term in switch.first..=switch.last { routes[term] = Routes(plan.terms, term, edition) }
         has_switched = true

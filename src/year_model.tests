@@ -258,3 +258,16 @@ fn Year.required_by_short_courses(self, given: [Given]) -> Set<Int> {
 
   editions
 }
+
+// Only a term that chooses a continuing student's edition for later terms may depart from the fair
+// shares. Even then, its one-term classes share what's left fairly.
+pub fn Year.expect_fair(self, given: [Given]) {
+  left = @left_over(given) else panic("a copy has two students")
+  for term, rows in given {
+    var served = rows.map(row => row.sum())
+    if served == @fair_shares(given, term) { continue }
+    expect @changes(given).any(change => change.first == term and change.class.last > term)
+    for class in @running(term) { served[class.course] = 0 }
+    expect served == model.fair_shares(left[term], @one_term(term))
+  }
+}
