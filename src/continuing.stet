@@ -3,6 +3,7 @@ import ./allocation { Allocation }
 import ./orders { Need }
 import ./plan { Continuing, Plan }
 import ./switches
+import ./trail { Trail }
 
 pub data Outlook {
   unordered: List<Allocation>,  // by term, if nothing is ordered
@@ -52,7 +53,9 @@ fn settle_fairly(edit plan: Plan) {
 // Goes on until no copy can be left off or come later, and no switch saves a substitute with the
 // copies that have come by then. The order only shrinks, so it never names a new edition.
 fn settle_order(edit plan: Plan) {
+  var trail = Trail()
   loop {
+    trail.leap(edit plan)
     plan.restock(orders.schedule_within(plan.order(), plan.pinned_needs())[1..])
     before = copy plan
     plan.restock(List.filled(plan.terms.size, plan.order()))

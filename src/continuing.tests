@@ -1,4 +1,6 @@
 import random
+import ./allocation { Demand }
+import ./plan { Step }
 import ./year_model { Year }
 
 // The copies that have come by each term, as the forecast works them out.
@@ -7,7 +9,7 @@ fn deliveries(year: Year, outlook: Outlook) -> List<List<Size>> {
   for at, class in year.classes {
     for required, copies in outlook.hand_out[at] {
       for term in class.first..=class.last {
-        needs[term].demands.push(allocation.Demand { students: u32(copies), required })
+        needs[term].demands.push(Demand { students: u32(copies), required })
       }
     }
   }
@@ -27,3 +29,46 @@ test "a random year's plans keep all the rules" (seed: u64) {
     year.expect_right_order(given, outlook.hand_out, deliveries(year, outlook))
   }
 }
+
+test "two huge classes trade editions through one idle copy at once" {
+  many = u32(4_000_000_000)
+  courses: List<Demand> = [
+    Demand { students: 0, required: 0, also_accepts: [1] },
+    Demand { students: 0, required: 1, also_accepts: [0] },
+  ]
+  needs = List.filled(2, Need { stock: [many, many + 1], demands: courses })
+  classes = List.filled_by(2, course => Continuing { course, first: 0, last: 1, students: many })
+  var crossed = Plan(needs, classes)
+  for term in 0..2 {
+    for course in 0..2 {
+      crossed.apply([Step { term, course, edition: course, copies: -1 }], many)
+      crossed.apply([Step { term, course, edition: 1 - course, copies: 1 }], many)
+    }
+  }
+
+  settle_fairly(edit crossed)
+  expect crossed == Plan(needs, classes)
+}
+
+// The plans are checked as they're made, so this looks for a check that fails or a search that
+// crawls.
+test "a year with tiny and huge numbers mixed is planned at once" (seed: u64) {
+  var rng = random.new(seed)
+  for _ in 0..10 {
+    year = Year.random(edit rng)
+    var needs = year.needs(), classes = copy year.classes
+    stock = year.stock[0].map(_ => Size(tiny_or_huge(edit rng)))
+    for edit need in needs {
+      need.stock = copy stock
+      for edit demand in need.demands {
+        if demand.students > 0 { demand.students = tiny_or_huge(edit rng) }
+      }
+    }
+
+    for edit class in classes { class.students = tiny_or_huge(edit rng) }
+    outlook = Outlook.of(needs, classes)
+    expect (outlook.order.sum() > 0) == outlook.unordered.any(books => books.shortage() > 0)
+  }
+}
+
+fn tiny_or_huge(edit rng: random.Rng) -> u32 { u32(rng.below(3) * 2_000_000_000 + rng.below(3)) }

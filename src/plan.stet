@@ -218,6 +218,27 @@ pub fn Plan.repeat(edit self, steps: [Step]) {
   @apply(steps, limits.min() else panic("the steps change nothing"))
 }
 
+pub fn Plan.repeat_changes_since(edit self, earlier: Plan) {
+  var steps = List<Step>()
+  for term, now in @terms {
+    for edition, count in now.bought {
+      more = count - earlier.terms[term].bought[edition]
+      if more != 0 {
+        steps.push(Step { term, course: none, edition, copies: more })
+      }
+
+      for course, row in now.given {
+        copies = row[edition] - earlier.terms[term].given[course][edition]
+        if copies != 0 { steps.push(Step { term, course, edition, copies }) }
+      }
+    }
+  }
+
+  if steps.is_empty() { return }
+  @apply(steps, -1)
+  @repeat(steps)
+}
+
 pub fn Plan.apply(edit self, steps: [Step], times: Int) {
   for step in steps {
     edit term = @terms[step.term]

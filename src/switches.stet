@@ -1,6 +1,7 @@
 // Improves a plan by giving continuing students other editions.
 import ./plan { Plan, Step }
 import ./routes { Cost, Routes }
+import ./trail { Trail }
 
 // A student who is handed a copy in the term `first` gets another edition in its place.
 data Switch { course: Size, first: Size, last: Size, gives_up: Size, takes: Size }
@@ -12,9 +13,10 @@ data Switch { course: Size, first: Size, last: Size, gives_up: Size, takes: Size
 // Unless `may_displace`, no switch costs another student a book in the term when it's made. It
 // returns the term and the course of each switch that does.
 pub fn settle(edit plan: Plan, may_displace: Bool) -> Set<(Size, Size)> {
-  var displacing = Set<(Size, Size)>()
+  var displacing = Set<(Size, Size)>(), trail = Trail()
   loop {
     plan.refill()
+    trail.leap(edit plan)
     if not make_switches(edit plan, may_displace, edit displacing) { return displacing }
   }
 }
