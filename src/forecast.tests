@@ -133,3 +133,17 @@ test "easing a later term comes before spreading an earlier one fairly" {
   )
   expect forecast_on("2027-06-15", files).shortages() == [[5, 0, 3, 2], [0, 0]]
 }
+
+test "a class takes a substitute to spare a continuing class that starts later" {
+  scale = each(1, 100_000_000)
+  files = samples.files(
+    "Art,1st,{4 * scale}\nArt,2nd,{10 * scale}",
+    "Drawing,Art,2nd,1st\nPainting,Art,2nd,",
+    "Fall,Drawing,{10 * scale},Winter\nWinter,Painting,{10 * scale},Spring",
+    terms: samples.three_terms,
+    has_through: true,
+  )
+  forecast = forecast_on("2027-06-15", files)
+  expect forecast.shortages() == [[0], [0, 6 * scale], [0]]
+  expect forecast.ordered() == [0, 6 * scale, 0]
+}

@@ -15,6 +15,16 @@ pub data TermPlan {
   given: List<List<Int>>,      // by course and then edition, including the copies that are kept
 }
 
+fn TermPlan.new(stock: [Size], demands: [Demand]) -> TermPlan {
+  TermPlan {
+    stock,
+    bought: List.filled(stock.size, Size(0)),
+    demands,
+    classes: List<Continuing?>.filled(demands.size, none),
+    given: List.filled(demands.size, List.filled(stock.size, 0)),
+  }
+}
+
 pub fn TermPlan.idle(self, edition: Size) -> Int {
   @stock[edition] + @bought[edition] - @given.sum(row => row[edition])
 }
@@ -28,14 +38,7 @@ pub type Plan { pub readonly classes: List<Continuing>, pub readonly terms: List
 // Shares out each term's copies in turn, with no thought for the later terms. `needs` has only the
 // one-term classes' students.
 pub fn Plan.new(needs: [Need], take classes: List<Continuing>) -> Plan {
-  var terms = needs.map(need => TermPlan {
-    stock: need.stock,
-    bought: List.filled(need.stock.size, Size(0)),
-    demands: need.demands,
-    classes: List<Continuing?>.filled(need.demands.size, none),
-    given: List.filled(need.demands.size, List.filled(need.stock.size, 0)),
-  })
-
+  var terms = needs.map(need => TermPlan(need.stock, need.demands))
   for class in classes {
     for term in class.first..=class.last {
       terms[term].demands[class.course].students = class.students
@@ -158,6 +161,21 @@ fn Plan.take_back_excess(edit self, term: Size) {
       if excess > 0 { @hand(term, course, edition, -min(excess, handed)) }
     }
   }
+}
+
+// Each term's copies that aren't kept, shared as if no class had to keep them afterward.
+pub fn Plan.open_terms(self) -> List<TermPlan> {
+  List.filled_by(@terms.size, term => {
+    var books = @reopen(term, _ => true)
+    substitutes.minimize(edit books)
+    TermPlan { ..TermPlan(books.stock, books.demands), given: books.given }
+  })
+}
+
+pub fn Plan.shortages(self) -> List<Int> {
+  @terms.map(
+    term => term.demands.sum(demand => Int(demand.students)) - term.given.sum(row => row.sum())
+  )
 }
 
 pub fn Plan.order(self) -> List<Size> { @terms[@terms.size - 1].bought }

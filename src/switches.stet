@@ -1,5 +1,5 @@
 // Improves a plan by giving continuing students other editions.
-import ./plan { Plan, Step }
+import ./plan { Plan, Step, TermPlan }
 import ./routes { Cost, Routes }
 import ./trail { Trail }
 
@@ -17,7 +17,8 @@ pub fn settle(edit plan: Plan, may_displace: Bool) -> Set<(Size, Size)> {
   loop {
     plan.refill()
     trail.leap(edit plan)
-    if not make_switches(edit plan, may_displace, edit displacing) { return displacing }
+    if make_switches(edit plan, may_displace, edit displacing) { continue }
+    if not spare_continuing_classes(edit plan) { return displacing }
   }
 }
 
@@ -25,10 +26,10 @@ pub fn settle(edit plan: Plan, may_displace: Bool) -> Set<(Size, Size)> {
 fn make_switches(edit plan: Plan, may_displace: Bool, edit displacing: Set<(Size, Size)>) -> Bool {
   var has_switched = false
   for edition in 0..plan.edition_count() {
-    var routes = routes_for(plan, edition)
+    var routes = routes_for(plan.terms, edition)
     for switch in switches_from(plan, edition) {
       while switch.helps(plan, routes) {
-        if not routes[switch.first].can_free(switch.takes) {
+        if switch.displaces(routes) {
           if not may_displace { break }
           displacing.add((switch.first, switch.course))
         }
@@ -43,19 +44,51 @@ fn make_switches(edit plan: Plan, may_displace: Bool, edit displacing: Set<(Size
   has_switched
 }
 
+// Routes only move the one-term classes' books, so they miss a copy that's freed for a continuing
+// class. That class would keep it, so the plan is refilled to see what the later terms make of
+// that.
+fn spare_continuing_classes(edit plan: Plan) -> Bool {
+  if plan.shortages().sum() == 0 { return false }
+  var has_switched = false, open_terms = plan.open_terms()
+  for edition in 0..plan.edition_count() {
+    var routes = routes_for(plan.terms, edition), open_routes = routes_for(open_terms, edition)
+    for switch in switches_from(plan, edition) {
+      is_promising = switch.may_spare(open_routes) and switch.is_possible(plan, routes)
+      if not is_promising or switch.displaces(routes) { continue }
+      var trial = copy plan
+      trial.apply(switch.steps(routes), 1)
+      trial.refill()
+      if not is_eased(plan.shortages(), trial.shortages()) { continue }
+
+      trial.repeat_changes_since(plan)
+      plan = trial
+      open_terms = plan.open_terms()
+      routes = routes_for(plan.terms, edition)
+      open_routes = routes_for(open_terms, edition)
+      has_switched = true
+    }
+  }
+
+  has_switched
+}
+
+fn is_eased(before: [Int], after: [Int]) -> Bool {
+  after != before and every term, short in after { short <= before[term] }
+}
+
 // Makes the switches that let copies be left off the order, and returns false if there's none. The
 // plan has to serve everyone, and have its whole order from the first term on.
 pub fn cut_order(edit plan: Plan) -> Bool {
-  var has_cut = false, spare = routes_for(plan, none)
+  var has_cut = false, spare = routes_for(plan.terms, none)
   for edition in 0..plan.edition_count() {
-    var routes = routes_for(plan, edition)
+    var routes = routes_for(plan.terms, edition)
     for switch in switches_from(plan, edition) {
       for ordered in 0..plan.edition_count() {
         while switch.may_free(ordered, plan, routes, spare) {
           steps = switch.steps_to_leave_off(ordered, edit plan, routes) else break
           plan.repeat(steps)
-          routes = routes_for(plan, edition)
-          spare = routes_for(plan, none)
+          routes = routes_for(plan.terms, edition)
+          spare = routes_for(plan.terms, none)
           has_cut = true
         }
       }
@@ -93,7 +126,7 @@ fn Switch.steps_to_leave_off(
 ) -> List<Step>? {
   var steps = @steps(routes)
   plan.apply(steps, 1)
-  spare = routes_for(plan, none)
+  spare = routes_for(plan.terms, none)
   plan.apply(steps, -1)
   for term, each in spare {
     if not each.can_free(ordered) { return none }
@@ -104,8 +137,8 @@ fn Switch.steps_to_leave_off(
   steps
 }
 
-fn routes_for(plan: Plan, offered: Size?) -> List<Routes> {
-  List.filled_by(plan.terms.size, term => Routes(plan.terms, term, offered))
+fn routes_for(terms: [TermPlan], offered: Size?) -> List<Routes> {
+  List.filled_by(terms.size, term => Routes(terms, term, offered))
 }
 
 fn switches_from(plan: Plan, gives_up: Size) -> List<Switch> {
@@ -123,6 +156,25 @@ fn switches_from(plan: Plan, gives_up: Size) -> List<Switch> {
   }
 
   switches
+}
+
+fn Switch.is_possible(self, plan: Plan, routes: [Routes]) -> Bool {
+  plan.handed(@first, @course, @gives_up) > 0
+    and routes[@first..@last + 1].all(term => term.cost(@takes) is not none)
+}
+
+fn Switch.displaces(self, routes: [Routes]) -> Bool { not routes[@first].can_free(@takes) }
+
+// A quick test that a later term could have fewer students short, and that none must have more.
+fn Switch.may_spare(self, open_routes: [Routes]) -> Bool {
+  var may_ease = false
+  for term in @first..=@last {
+    cost = open_routes[term].cost(@takes) else return false
+    if cost.short > 0 { return false }
+    if cost.short < 0 and term > @first { may_ease = true }
+  }
+
+  may_ease
 }
 
 // No term has more students short. Some term has fewer, or else every course has as many books and
