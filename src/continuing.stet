@@ -38,13 +38,18 @@ const max_respreads = 32
 // A switch that takes a book from another student is the last resort. Its class is then left out
 // when that term is spread again, or the switch would just be undone.
 fn settle_fairly(edit plan: Plan) {
-  var fixed = Set<(Size, Size)>()
+  var fixed = Set<(Size, Size)>(), trail = Trail()
   for _ in 0..max_respreads {
     _ = switches.settle(edit plan, may_displace: false)
-    if plan.respread(fixed) { continue }
+    if plan.respread(fixed) {
+      trail.leap(edit plan)
+      continue
+    }
+
     displacing = switches.settle(edit plan, may_displace: true)
     if displacing.is_empty() { return }
     fixed.add_all(displacing)
+    trail = Trail()  // A leap mustn't displace more students than the rules call for.
   }
 
   _ = switches.settle(edit plan, may_displace: true)

@@ -147,3 +147,18 @@ test "a class takes a substitute to spare a continuing class that starts later" 
   expect forecast.shortages() == [[0], [0, 6 * scale], [0]]
   expect forecast.ordered() == [0, 6 * scale, 0]
 }
+
+// Sketching's one student is always first in line for a 2nd edition, so each time the spring is
+// spread, there's one more that Drawing can save a substitute with.
+test "switching and spreading come to agree, even at one student a round" {
+  many = each(100, 1_000_000_000)
+  files = samples.files(
+    "Art,1st,{3 * many}\nArt,2nd,{2 * many}",
+    "Drawing,Art,2nd,1st\nPottery,Art,2nd,1st\nSketching,Art,2nd,1st\nPainting,Art,2nd,\nWeaving,Art,1st,",
+    "Fall,Drawing,{many},Spring\nFall,Pottery,{3 * many},\nSpring,Sketching,1,\n"
+      + "Spring,Painting,{4 * many},\nSpring,Weaving,{4 * many},",
+    terms: samples.three_terms,
+    has_through: true,
+  )
+  expect forecast_on("2027-06-15", files).shortages() == [[0, 0], [0], [0, 0, 3 * many + 1, many]]
+}
