@@ -174,7 +174,7 @@ pub fn Allocation.has_bottleneck(self, is_scarce: [Bool]) -> Bool {
   true
 }
 
-fn is_confined(demand: Demand, is_scarce: [Bool]) -> Bool {
+pub fn is_confined(demand: Demand, is_scarce: [Bool]) -> Bool {
   every edition, scarce in is_scarce { scarce or not demand.permits(edition) }
 }
 

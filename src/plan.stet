@@ -124,7 +124,8 @@ pub fn Plan.respread(edit self, fixed: Set<(Size, Size)>) -> Bool {
   before = copy self
   for term in 0..@terms.size {
     @take_back_excess(term)
-    if @fairer(term, _ => true) is none { continue }
+    has_fixed = fixed.any(pair => pair.0 == term)
+    if has_fixed and @fairer(term, _ => true) is none { continue }
     if @fairer(term, course => not fixed.has((Size(term), course))) is some(books) {
       @close(term, books)
     }

@@ -119,8 +119,14 @@ pub fn serve_most(edit books: Allocation) {
       and allocation.excess(books.stock, books.demands, is_scarce) == allocation.shortage_of(books)
   }
 
+  // Once a search through some editions has failed, any other that's confined to them would too.
+  var has_run_out = List.filled(books.stock.size, false)
   for course in 0..books.demands.size {
-    _ = top_up(edit books, course, books.demands[course].students)
+    if allocation.is_confined(books.demands[course], has_run_out) { continue }
+    if top_up(edit books, course, books.demands[course].students) { continue }
+    for edition, move in search(books, [course]).moves {
+      if move is not none { has_run_out[edition] = true }
+    }
   }
 
   if not books.has_bottleneck(scarce_editions(books)) { panic("more students could have a book") }
@@ -178,13 +184,11 @@ fn scarce_editions(books: Allocation) -> List<Bool> {
 // counting those who kept a book, and to the earlier course in a tie. But it works in bulk, so
 // large numbers take no longer.
 fn spread_evenly(edit books: Allocation) {
+  var waiting = List.filled_by(books.demands.size, course => Size(course))
   loop {
-    var waiting = List<Size>()
-    for course in 0..books.demands.size {
-      if books.without_book(course) > 0 and search(books, [course]).found is not none {
-        waiting.push(course)
-      }
-    }
+    waiting.retain(
+      course => books.without_book(course) > 0 and search(books, [course]).found is not none
+    )
 
     // With this many levels, going up by one gives no course more than one book.
     levels = waiting.map(course => books.demands[course].class_size()).max() else return
@@ -192,9 +196,11 @@ fn spread_evenly(edit books: Allocation) {
     if level == levels { return }
 
     // The next level can't be reached by all, so at least one course stops waiting here.
-    waiting.retain(course => books.served(course) < quota(books.demands[course], level + 1, levels))
-    waiting.sort_with((a, b) => has_smaller_share(books, a, b))
-    for course in waiting { _ = top_up(edit books, course, books.served(course) + 1) }
+    var next = waiting.filter(
+      course => books.served(course) < quota(books.demands[course], level + 1, levels)
+    )
+    next.sort_with((a, b) => has_smaller_share(books, a, b))
+    for course in next { _ = top_up(edit books, course, books.served(course) + 1) }
   }
 }
 

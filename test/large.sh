@@ -39,3 +39,16 @@ awk 'BEGIN {
 grep -qxF 'Students without a book: 200,000 of 600,000' ../out
 grep -qxF 'Students without a book: 64,000 of 644,000' ../out
 grep -qxF 'Order 200,000 copies in all:' ../out
+
+# The same school, where the flexible courses' classes last three terms.
+awk -F, -v OFS=, 'NR == 1 { print $0, "through"; next }
+  { term = substr($1, 2) + 0 }
+  $2 ~ /-[0-3]$/ { print $0, ""; next }
+  term % 3 == 0 { print $0, "T" term + 2 }' enrollment.csv > ../continuing.csv
+mv ../continuing.csv enrollment.csv
+"$PROGRAM" . --today 2030-01-01 > ../out
+
+grep -qxF 'Students without a book: 200,000 of 600,000' ../out
+grep -qxF 'Students without a book: 60,000 of 640,000' ../out
+grep -qxF 'Order 200,000 copies in all:' ../out
+[ "$(grep -c '^Hand out to continuing classes' ../out)" = 4 ]
