@@ -3,9 +3,15 @@
 // there.
 import ./model
 import ./random_school { RandomSchool, book_name, date }
+import ./year_model { Given }
 
-// The lines that are still to be read, without the blank ones.
-type Page { lines: Deque<Text> }
+// The lines that are still to be read, without the blank ones. `shown` and `handed` have the copies
+// of each edition that the tables so far gave to a course, by its name and the term.
+type Page {
+  lines: Deque<Text>,
+  shown: Map<(Text, Int), List<Int>> = Map(),
+  handed: Map<(Text, Int), List<Int>> = Map(),
+}
 
 fn Page.expect_line(edit self, text: Str) { expect @lines.pop_front() == text }
 
@@ -71,31 +77,77 @@ pub fn expect_right_report(school: RandomSchool, report: Str) {
   }
 
   for course in school.courses {
-    if coming.all(term => course.in_term(term).students == 0) {
+    under_way = course.classes.first_where(class => class.first < coming[0] <= class.last)
+    if under_way is some(class) {
+      through = school.terms[class.last].name
+      page.expect_line(
+        "{course.name} is left out through {through}, as its class has already begun."
+      )
+    } else if coming.all(term => school.in_term(course, term).students == 0) {
       page.expect_line("{course.name} has no students in any coming term.")
     }
   }
 
   var bought = school.copies.map(editions => editions.map(_ => 0))
+  var arrived = school.copies.map(_ => List<List<Size>>())
   for at in coming {
     term = school.terms[at]
     page.expect_line("== {term.name}: {date(term.starts)} to {date(term.ends)} ==")
-    served = fair_shares(school, at)
+    served = page.shares(school, at)
     short = page.expect_shortages(school, at, served)
     page.expect_substitutes(school, at, served)
     page.expect_delivery(school, at, short, edit bought)
+    for title, copies in bought { arrived[title].push(copies.map(count => Size(count))) }
   }
 
   page.expect_whole_order(school, coming, bought)
   expect page.lines.size == 0
+  for title, by_term in arrived { page.expect_right_year(school, title, coming, by_term) }
 }
 
-// The number of books that each course should get, by its name.
-fn fair_shares(school: RandomSchool, term: Int) -> Map<Text, Int> {
-  var served = Map<Text, Int>()
+fn Page.expect_right_year(
+  self,
+  school: RandomSchool,
+  title: Int,
+  coming: [Int],
+  arrived: [List<Size>],
+) {
+  year = school.year(title)
+  users = school.users(title)
+  shown: List<Given> = coming.map(term => users.map(course => copies_of(@shown, course.name, term)))
+  hand_out =
+    year.classes.map(class => copies_of(@handed, users[class.course].name, coming[class.first]))
+  year.expect_right_sharing(shown)
+  year.expect_fair(shown)
+  year.expect_no_better_edition(shown)
+  year.expect_right_order(shown, hand_out, arrived)
+}
+
+fn copies_of(tables: Map<(Text, Int), List<Int>>, course: Text, term: Int) -> List<Int> {
+  tables.get((course, term)) else panic("that table hasn't been read")
+}
+
+// The number of books that each course should get, by its name. With continuing classes, that
+// depends on the editions that were chosen, so it's taken from the page and judged with the whole
+// year.
+fn Page.shares(self, school: RandomSchool, term: Int) -> Map<Text, Int> {
+  var served = Map<Text, Int>(), ahead = copy self
+  _ = ahead.lines.pop_front()
+  short_rows = ahead.read_table("Course|Requires|Students|Without a book")
   for title in 0..school.copies.size {
     users = school.users(title)
-    shares = model.fair_shares(school.stock(title, term), users.map(each => each.in_term(term)))
+    if school.year(title).classes.size > 0 {
+      for course in users {
+        row = short_rows.first_where(each => each.starts_with("{course.name}|"))
+        short = row?.split('|').last()?.to_int() else 0
+        served[course.name] = school.in_term(course, term).students - short
+      }
+
+      continue
+    }
+
+    shares =
+      model.fair_shares(school.stock(title, term), users.map(each => school.in_term(each, term)))
     for at, course in users { served[course.name] = shares[at] }
   }
 
@@ -111,7 +163,7 @@ fn Page.expect_shortages(
 ) -> Int {
   var course_rows = List<Text>(), short_titles = List<Int>(), all_students = 0, all_short = 0
   for course in school.courses {
-    students = course.in_term(term).students
+    students = school.in_term(course, term).students
     short = students - served[course.name]
     all_students += students
     all_short += short
@@ -150,25 +202,29 @@ fn Page.expect_substitutes(edit self, school: RandomSchool, term: Int, served: M
   var substitutes = List.filled(school.copies.size, 0)
   for course in school.courses {
     edit shelf = shelves[course.title]
-    var own = served[course.name]
+    var own = served[course.name], given = List<Int>()
     for edition in 0..shelf.size {
       copies = take_copies(edit rows, "{course.name}|{book_name(course.title, edition)}")
       expect copies == 0 or (course.rules.accepts[edition] and edition != course.rules.required)
       shelf[edition] -= copies
       own -= copies
+      given.push(copies)
       substitutes[course.title] += copies
     }
 
     shelf[course.rules.required] -= own
     expect own >= 0 and shelf.all(left => left >= 0)
+    given[course.rules.required] = own
+    @shown[(course.name, term)] = given
   }
 
   expect rows == []
   for title, count in substitutes {
+    if school.year(title).classes.size > 0 { continue }
     users = school.users(title)
     expect count == model.fewest_substitutes(
       school.stock(title, term),
-      users.map(each => each.in_term(term)),
+      users.map(each => school.in_term(each, term)),
       users.map(each => served[each.name]),
     )
   }
@@ -182,22 +238,42 @@ fn Page.expect_delivery(
   short: Int,
   edit bought: List<List<Int>>,
 ) {
-  lacking = List.filled_by(bought.size, title => short_with(school, title, term, bought[title]))
-  @expect_line(
-    if lacking.sum() > 0 {
+  advice = @lines.pop_front()
+  deliveries = @read_order(school)
+  @expect_hand_out(school, term)
+
+  lacking = List.filled_by(bought.size, title => @short_with(school, title, term, bought[title]))
+  expect advice
+    == if lacking.sum() > 0 {
       "Order {count_copies(lacking.sum())}, to arrive before {date(school.terms[term].starts)}:"
     } else if short > 0 {
       "Nothing more to order: the earlier terms' orders cover this one."
     } else {
       "Nothing to order."
     }
-  )
 
-  for title, delivery in @read_order(school) {
+  for title, delivery in deliveries {
     expect delivery.sum() == lacking[title]
     for edition, copies in delivery { bought[title][edition] += copies }
-    expect short_with(school, title, term, bought[title]) == 0
+    expect @short_with(school, title, term, bought[title]) == 0
   }
+}
+
+fn Page.expect_hand_out(edit self, school: RandomSchool, term: Int) {
+  has_heading = @has_line("Hand out to continuing classes, counting the order:")
+  var rows = @read_table("Course|Through|Book|Copies")
+  expect has_heading == (rows.size > 0)
+  for course in school.courses {
+    class =
+      course.classes.first_where(each => each.first == term and each.last > term) else continue
+    names = "{course.name}|{school.terms[class.last].name}"
+    @handed[(course.name, term)] = List.filled_by(
+      school.copies[course.title].size,
+      edition => take_copies(edit rows, "{names}|{book_name(course.title, edition)}"),
+    )
+  }
+
+  expect rows == []
 }
 
 fn Page.expect_whole_order(edit self, school: RandomSchool, coming: [Int], bought: [List<Int>]) {
@@ -210,19 +286,32 @@ fn Page.expect_whole_order(edit self, school: RandomSchool, coming: [Int], bough
     for edition, copies in order {
       if copies == 0 { continue }
       requirers = school.users(title).filter(course => course.rules.required == edition)
-      expect requirers.any(course => coming.any(term => course.in_term(term).students > 0))
+      expect requirers.any(course => coming.any(term => school.in_term(course, term).students > 0))
       var fewer = copy order
       fewer[edition] -= 1
-      expect coming.any(term => short_with(school, title, term, fewer) > 0)
+      expect coming.any(term => @short_with(school, title, term, fewer) > 0)
     }
   }
 }
 
-fn short_with(school: RandomSchool, title: Int, term: Int, bought: [Int]) -> Int {
+// A continuing student can only use the edition in the hand-out.
+fn Page.short_with(self, school: RandomSchool, title: Int, term: Int, bought: [Int]) -> Int {
+  var courses = List<model.SmallCourse>()
+  for course in school.users(title) {
+    class = course.classes.first_where(each => each.first <= term <= each.last) else continue
+    if @handed.get((course.name, class.first)) is some(copies) {
+      for required, students in copies {
+        courses.push(model.SmallCourse { students, required, accepts: [false; 4] })
+      }
+    } else {
+      courses.push(school.in_term(course, term))
+    }
+  }
+
   stock = school.stock(title, term)
   model.unavoidable_shortage(
     List.filled_by(stock.size, edition => Size(stock[edition] + bought[edition])),
-    school.users(title).map(course => course.in_term(term)),
+    courses,
   )
 }
 

@@ -4,6 +4,7 @@ import tasks
 import server/scenarios { CommandResult, run_command, start_command, write_file }
 import ./audit
 import ./random_school { RandomSchool }
+import ./samples
 
 const example = embed "../example/"
 
@@ -26,7 +27,7 @@ test "the example school" with scenarios {
 
 test "every line of a random school's report is right" (seed: u64) with scenarios {
   var rng = random.new(seed)
-  school = RandomSchool(edit rng)
+  school = RandomSchool(edit rng, may_continue: each(false, true))
   files = school.files(edit rng)
   scenarios.run(main, autostart: false, () => {
     for sheet in files { write_file("school/{sheet.name}", sheet.text) }
@@ -67,6 +68,20 @@ test "a mistake in a file is all that's printed" with scenarios {
       exit_code: 1,
       stderr: "textbooks: enrollment.csv, line 2: Latin isn't in courses.csv\n",
     }
+  })
+}
+
+test "a mistake in the column through stops the forecast at its line" with scenarios {
+  (rows, message) = each(
+    ("Fall,Biology,30,Sprng", "line 2: Sprng isn't in terms.csv"),
+    ("Spring,Biology,30,Fall", "line 2: a class can't start in Spring and end in Fall"),
+    ("Winter,Biology,28,\nFall,Biology,30,Spring", "line 3: Biology is listed twice for Winter"),
+  )
+  with_example(() => {
+    write_file("school/terms.csv", "term,starts,ends\n{samples.three_terms}")
+    write_file("school/enrollment.csv", "term,course,students,through\n{rows}")
+    expect run_command("school --today 2027-06-15")
+      == CommandResult { exit_code: 1, stderr: "textbooks: enrollment.csv, {message}\n" }
   })
 }
 
@@ -239,7 +254,7 @@ test "a bad row anywhere stops the forecast, and its line is named" (seed: u64) 
 
 test "so does any repeated row" (seed: u64) with scenarios {
   var rng = random.new(seed)
-  var files = RandomSchool(edit rng).files(edit rng)
+  var files = RandomSchool(edit rng, may_continue: each(false, true)).files(edit rng)
   with_rows = files.filter(each => each.text.lines().size > 1)
   chosen = with_rows[rng.below(with_rows.size)]
   lines = chosen.text.lines()

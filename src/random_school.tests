@@ -3,14 +3,17 @@
 import random { Rng }
 import time { Date }
 import ./model { SmallCourse }
+import ./plan { Continuing }
 import ./samples
 import ./sheets
+import ./year_model { Year }
 
 pub data OneCopy { is_damaged: Bool, due: Int? }
 pub data Term { name: Text, starts: Int, ends: Int }
 
-// `students` is by term, and is none where enrollment.csv has no row.
-pub data Course { name: Text, title: Int, rules: SmallCourse, students: List<Int?> }
+// A row of enrollment.csv.
+pub data Class { first: Int, last: Int, students: Int }
+pub data Course { name: Text, title: Int, rules: SmallCourse, classes: List<Class> }
 
 // `copies[title][edition]` has every copy that the school owns.
 pub data RandomSchool {
@@ -51,7 +54,7 @@ pub fn date(day: Int) -> Date {
   Date.of(2027, 12, 25)?.plus_days(day) else panic("the day is out of range")
 }
 
-pub fn RandomSchool.new(edit rng: Rng) -> RandomSchool {
+pub fn RandomSchool.new(edit rng: Rng, may_continue: Bool = false) -> RandomSchool {
   var terms = List<Term>(), free_day = 1
   for at in 0..1 + rng.below(4) {
     starts = free_day + rng.below(3)
@@ -66,11 +69,7 @@ pub fn RandomSchool.new(edit rng: Rng) -> RandomSchool {
       name: "Course {9 - at}",
       title,
       rules: random_rules(edit rng, copies[title].size),
-      students: List.filled_by(terms.size, _ => if rng.below(5) > 0 {
-        some(Int(rng.below(7)))
-      } else {
-        none
-      }),
+      classes: random_classes(edit rng, terms.size, may_continue),
     }
   })
 
@@ -84,6 +83,17 @@ fn random_editions(edit rng: Rng, days: Int) -> List<List<OneCopy>> {
       due: if rng.below(3) == 0 { some(Int(rng.below(days))) } else { none },
     })
   })
+}
+
+fn random_classes(edit rng: Rng, term_count: Int, may_continue: Bool) -> List<Class> {
+  var classes = List<Class>(), first = 0
+  while first < term_count {
+    last = if may_continue { first + rng.below(term_count - first) } else { first }
+    if rng.below(5) > 0 { classes.push(Class { first, last, students: rng.below(7) }) }
+    first = last + 1
+  }
+
+  classes
 }
 
 fn random_rules(edit rng: Rng, edition_count: Int) -> SmallCourse {
@@ -115,6 +125,7 @@ pub fn RandomSchool.files(self, edit rng: Rng) -> List<sheets.Sheet> {
     }
   }
 
+  has_through = @courses.any(course => course.classes.any(class => class.last > class.first))
   var courses = "", enrollment = List<Text>()
   for course in @courses {
     var accepted = List<Text>()
@@ -124,11 +135,12 @@ pub fn RandomSchool.files(self, edit rng: Rng) -> List<sheets.Sheet> {
 
     book = book_cells(edit rng, course.title, course.rules.required)
     courses.add("{course.name},{book},{shuffled(edit rng, accepted, ";")}\n")
-    for at, term in @terms {
-      students = course.students[at] else continue
-      enrollment.push(
-        "{respelled(edit rng, term.name)},{respelled(edit rng, course.name)},{students}"
-      )
+    for class in course.classes {
+      term = respelled(edit rng, @terms[class.first].name)
+      row = "{term},{respelled(edit rng, course.name)},{class.students}"
+      is_blank = class.last == class.first and rng.below(2) == 0
+      through = if is_blank { "" } else { respelled(edit rng, @terms[class.last].name) }
+      enrollment.push(if has_through { "{row},{through}" } else { row })
     }
   }
 
@@ -140,6 +152,7 @@ pub fn RandomSchool.files(self, edit rng: Rng) -> List<sheets.Sheet> {
     shuffled(edit rng, loans, "\n"),
     shuffled(edit rng, damaged, "\n"),
     shuffled(edit rng, terms, "\n"),
+    has_through,
   )
   [files.books, files.loans, files.damaged, files.terms, files.courses, files.enrollment]
 }
@@ -176,8 +189,36 @@ pub fn RandomSchool.users(self, title: Int) -> List<Course> {
   @courses.filter(course => course.title == title)
 }
 
-pub fn Course.in_term(self, term: Int) -> SmallCourse {
-  SmallCourse { ..@rules, students: @students[term] else 0 }
+pub fn RandomSchool.first_coming(self) -> Int { @terms.count(term => term.starts < @today) }
+
+// A class that has begun has no students to find books for.
+pub fn RandomSchool.in_term(self, course: Course, term: Int) -> SmallCourse {
+  class = course.classes.first_where(each => @first_coming() <= each.first <= term <= each.last)
+  SmallCourse { ..course.rules, students: class?.students else 0 }
+}
+
+pub fn RandomSchool.year(self, title: Int) -> Year {
+  var year = Year { stock: [], courses: [], classes: [] }
+  start = @first_coming()
+  for term in start..@terms.size {
+    year.stock.push(@stock(title, term))
+    year.courses.push(@users(title).map(course => @in_term(course, term)))
+  }
+
+  for course, user in @users(title) {
+    for Class { first, last, students } in user.classes {
+      if start <= first < last {
+        year.classes.push(Continuing {
+          course,
+          first: first - start,
+          last: last - start,
+          students: u32(students),
+        })
+      }
+    }
+  }
+
+  year
 }
 
 test "a stock row has one reason for each copy that doesn't count" {
