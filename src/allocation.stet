@@ -54,6 +54,8 @@ pub fn Allocation.new(take stock: List<Size>, take demands: List<Demand>) -> All
 
 // Panics unless the copies in `given` are permitted, in stock and needed.
 pub fn Allocation.of(stock: [Size], demands: [Demand], given: [List<Int>]) -> Allocation {
+  claim result.stock == stock
+
   var books = Allocation(copy stock, copy demands)
   for course, row in given {
     for edition, copies in row {

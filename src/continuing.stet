@@ -14,6 +14,8 @@ pub data Outlook {
 // `needs` has only the one-term classes' students.
 pub fn Outlook.of(needs: [Need], classes: [Continuing]) -> Outlook {
   claim plan.are_kept(result.unordered, classes)
+  claim result.unordered.size == needs.size
+  claim every term, books in result.unordered { books.stock == needs[term].stock }
 
   var unordered = Plan(needs, copy classes)
   settle_fairly(edit unordered)
@@ -24,8 +26,11 @@ pub fn Outlook.of(needs: [Need], classes: [Continuing]) -> Outlook {
   // The spare copies can let classes swap editions, and so find a plan that needs no order after
   // all.
   if ordered.order().sum() == 0 { unordered = ordered }
+
+  books = unordered.allocations(needs)
+  if not plan.are_kept(books, classes) { panic("a continuing student loses a copy") }
   Outlook {
-    unordered: unordered.allocations(),
+    unordered: books,
     order: ordered.order(),
     hand_out: classes.map(class => ordered.terms[class.first].given[class.course]),
   }
@@ -61,7 +66,8 @@ fn settle_order(edit plan: Plan) {
   var trail = Trail()
   loop {
     trail.leap(edit plan)
-    plan.restock(orders.schedule_within(plan.order(), plan.pinned_needs())[1..])
+    bought = orders.schedule_within(plan.order(), plan.pinned_needs(), plan.edition_count())
+    plan.restock(bought[1..])
     before = copy plan
     plan.restock(List.filled(plan.terms.size, plan.order()))
     if switches.cut_order(edit plan) { continue }

@@ -14,7 +14,7 @@ fn deliveries(year: Year, outlook: Outlook) -> List<List<Size>> {
     }
   }
 
-  copy orders.schedule_within(outlook.order, needs)[1..]
+  copy orders.schedule_within(outlook.order, needs, outlook.order.size)[1..]
 }
 
 test "a random year's plans keep all the rules" (seed: u64) {

@@ -223,18 +223,20 @@ fn plan_title(school: School, today: Date, title: Size, courses: [Size], first: 
     school.inventory.titles[title].editions.size,
   )
 
+  edition_count = school.inventory.titles[title].editions.size
   one_term = needs_from(school, today, title, courses, first, [])
   classes = hand_out.classes_of(school.courses, courses, first)
   if classes.is_empty() {
     unordered = one_term.map(need => sharing.share_out(need.stock, need.demands))
-    bought = orders.schedule(one_term, school.inventory.titles[title].editions.size)
-    return TitlePlan { courses, unordered, handed: [], needs: one_term, bought }
+    bought = orders.schedule(one_term, edition_count)
+    handed = hand_out.list(school.courses, courses, first, [])
+    return TitlePlan { courses, unordered, handed, needs: one_term, bought }
   }
 
   outlook = Outlook.of(one_term, classes)
   handed = hand_out.list(school.courses, courses, first, outlook.hand_out)
   needs = needs_from(school, today, title, courses, first, handed)
-  bought = orders.schedule_within(outlook.order, needs)
+  bought = orders.schedule_within(outlook.order, needs, edition_count)
   TitlePlan { courses, unordered: outlook.unordered, handed, needs, bought }
 }
 

@@ -63,9 +63,9 @@ pub fn schedule(terms: [Need], edition_count: Size) -> List<List<Size>> {
 }
 
 // The same, but it only buys copies that are in `order`, which has to be enough.
-pub fn schedule_within(order: [Size], terms: [Need]) -> List<List<Size>> {
-  require every term in terms { term.stock.size == order.size }
-  claim is_schedule(result, terms, order.size)
+pub fn schedule_within(order: [Size], terms: [Need], edition_count: Size) -> List<List<Size>> {
+  require order.size == edition_count, every term in terms { term.stock.size == edition_count }
+  claim is_schedule(result, terms, edition_count)
 
   if worst_shortage(terms, order) > 0 { panic("the order isn't enough") }
   trim_and_schedule(order, terms)

@@ -13,19 +13,19 @@ fn plan_beside(stock: Size, others: [u32]) -> Plan {
 }
 
 test "a class may gain copies later, and keeps them even if others go short" {
-  books = plan_beside(40, [30, 20, 50]).allocations()
-  expect books.map(term => term.given) == [[[20], [20]], [[24], [16]], [[24], [16]]]
+  plan = plan_beside(40, [30, 20, 50])
+  expect plan.terms.map(term => term.given) == [[[20], [20]], [[24], [16]], [[24], [16]]]
 }
 
 test "the check notices a class that loses a copy" {
   plan = plan_beside(40, [30, 20])
-  expect not are_kept(plan.allocations().reversed(), plan.classes)
+  expect not are_kept(plan.allocations(plan.pinned_needs()).reversed(), plan.classes)
 }
 
 test "a first plan spreads each term's shortage, with kept copies counted as served" (seed: u64) {
   var rng = random.new(seed)
   year = Year.random(edit rng)
-  given = Plan(year.needs(), year.classes).allocations().map(books => books.given)
+  given = Plan(year.needs(), year.classes).allocations(year.needs()).map(books => books.given)
   year.expect_right_sharing(given)
   for term, rows in given {
     expect rows.map(row => row.sum()) == year.fair_shares(given, term)

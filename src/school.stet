@@ -41,6 +41,16 @@ pub fn Course.class_in(self, term: Int) -> Class? {
 }
 
 pub fn Course.one_term_students(self, term: Int) -> u32 {
+  claim result == 0 or any class in @classes {
+    class.first == term and class.last == term and class.students == result
+  }
+
+  // A one-term class that has the term to itself is never missed.
+  claim every class in @classes {
+    is_alone = every other in @classes { other == class or not (other.first <= term <= other.last) }
+    if class.first == term and class.last == term and is_alone { result == class.students }
+  }
+
   if @class_in(term) is some(class) and not class.is_continuing() { class.students } else { 0 }
 }
 
