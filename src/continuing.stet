@@ -37,14 +37,24 @@ pub fn Outlook.of(needs: [Need], classes: [Continuing]) -> Outlook {
 }
 
 // Switching editions changes what's kept, and so the fair shares, which may call for more switches.
-// The two needn't ever agree. After this many tries, the rules on editions have the last word.
+// The two needn't ever agree. So after some tries only the one-term classes' books are spread
+// again, and after a few more, the rules on editions have the last word.
+const full_respreads = 24
 const max_respreads = 32
 
 // A switch that takes a book from another student is the last resort. Its class is then left out
 // when that term is spread again, or the switch would just be undone.
 fn settle_fairly(edit plan: Plan) {
   var fixed = Set<(Size, Size)>(), trail = Trail()
-  for _ in 0..max_respreads {
+  for round in 0..max_respreads {
+    if round == full_respreads {
+      for class in plan.classes {
+        for term in class.first..=class.last { fixed.add((term, class.course)) }
+      }
+
+      trail = Trail()
+    }
+
     _ = switches.settle(edit plan, may_displace: false)
     if plan.respread(fixed) {
       trail.leap(edit plan)

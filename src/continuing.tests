@@ -1,5 +1,6 @@
 import random
 import ./allocation { Demand }
+import ./model { SmallCourse }
 import ./plan { Step }
 import ./year_model { Year }
 
@@ -17,17 +18,55 @@ fn deliveries(year: Year, outlook: Outlook) -> List<List<Size>> {
   copy orders.schedule_within(outlook.order, needs, outlook.order.size)[1..]
 }
 
+fn expect_right_plans(year: Year) {
+  outlook = Outlook.of(year.needs(), year.classes)
+  given = outlook.unordered.map(books => books.given)
+  year.expect_right_sharing(given)
+  year.expect_fair(given)
+  year.expect_no_better_edition(given)
+  year.expect_right_order(given, outlook.hand_out, deliveries(year, outlook))
+}
+
 test "a random year's plans keep all the rules" (seed: u64) {
   var rng = random.new(seed)
-  for _ in 0..10 {
-    year = Year.random(edit rng)
-    outlook = Outlook.of(year.needs(), year.classes)
-    given = outlook.unordered.map(books => books.given)
-    year.expect_right_sharing(given)
-    year.expect_fair(given)
-    year.expect_no_better_edition(given)
-    year.expect_right_order(given, outlook.hand_out, deliveries(year, outlook))
+  for _ in 0..10 { expect_right_plans(Year.random(edit rng)) }
+}
+
+// Each course has its required edition, those that it accepts and its students in each of two
+// terms. If the second has none, the first term's class continues.
+fn two_terms(stock: [List<Size>], courses: [(Int, List<Int>, Int, Int?)]) -> Year {
+  var year = Year { stock, courses: [[], []], classes: [] }
+  for course, (required, others, students, later) in courses {
+    var accepts = [false; 4]
+    for edition in others { accepts[edition] = true }
+    year.courses[0].push(SmallCourse { students, required, accepts })
+    year.courses[1].push(SmallCourse { students: later else students, required, accepts })
+    if later is none {
+      year.classes.push(Continuing { course, first: 0, last: 1, students: u32(students) })
+    }
   }
+
+  year
+}
+
+test "one continuing class is set aside, and another still shares fairly" {
+  expect_right_plans(
+    two_terms(
+      [[6, 5, 2], [7, 5, 2]],
+      [(2, [0, 1], 4, none), (0, [2], 5, 0), (1, [0], 5, none), (1, [2], 4, 5)],
+    )
+  )
+}
+
+test "switching and spreading that go round in a circle still end within the rules" {
+  courses: List<(Int, List<Int>, Int, Int?)> = [
+    (0, [1, 2, 3], 3, none),
+    (1, [0], 4, 5),
+    (3, [2], 5, 1),
+    (1, [0, 2, 3], 3, none),
+    (2, [0, 1], 5, none),
+  ]
+  expect_right_plans(two_terms([[7, 1, 5, 5], [7, 1, 5, 5]], courses))
 }
 
 test "two huge classes trade editions through one idle copy at once" {

@@ -260,14 +260,25 @@ fn Year.required_by_short_courses(self, given: [Given]) -> Set<Int> {
 }
 
 // Only a term that chooses a continuing student's edition for later terms may depart from the fair
-// shares. Even then, its one-term classes share what's left fairly.
+// shares. Even then, once some continuing classes are set aside, the rest share fairly.
 pub fn Year.expect_fair(self, given: [Given]) {
-  left = @left_over(given) else panic("a copy has two students")
-  for term, rows in given {
-    var served = rows.map(row => row.sum())
-    if served == @fair_shares(given, term) { continue }
+  for term in 0..given.size {
+    if @is_fair_without(0, given, term) { continue }
     expect @changes(given).any(change => change.first == term and change.class.last > term)
-    for class in @running(term) { served[class.course] = 0 }
-    expect served == model.fair_shares(left[term], @one_term(term))
+    expect any set in 0..(1 << @running(term).size) { @is_fair_without(set, given, term) }
   }
+}
+
+// `set` has a bit for each continuing class that runs in the term.
+fn Year.is_fair_without(self, set: Int, given: [Given], term: Int) -> Bool {
+  var rest = copy self, served = given[term].map(row => row.sum())
+  for at, class in @running(term) {
+    if (set >> at) % 2 == 0 { continue }
+    for edition, copies in given[term][class.course] { rest.stock[term][edition] -= copies }
+    rest.classes.retain(other => other != class)
+    rest.courses[term][class.course].students = 0
+    served[class.course] = 0
+  }
+
+  served == rest.fair_shares(given, term)
 }
