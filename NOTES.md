@@ -1,7 +1,8 @@
 # Notes
 
 ## Open questions
-None.
+- Should a term have its own wording when it shows a shortage that the hand-out cures? A class may be handed another edition because a later term's order makes up for it. The short term then says "Nothing more to order: the earlier terms' orders cover this one", even if nothing has been ordered yet. The ticket gives no new line, so the old one stays.
+- May a class take a book from another course in its first term, to spare a *continuing* class that starts later? The ticket's rules only hand out the one-term classes' books afresh. So for now it takes such a substitute only if nobody loses a book in that term.
 
 ## Rules that must always hold
 1. A student gets a different edition only if the course explicitly permits it.
@@ -32,6 +33,8 @@ None.
 - A course has one title. For a second book, list it as a second course.
 - Two rows of a course can't share a term, even if one has no students or has begun. The message names the earliest shared term, as the row writes it if that's the row's own, and else as terms.csv does.
 - A continuing class that has begun gets its line in the introduction even if it has no students.
+- If the rules on editions make a continuing class take another course's book, that class keeps its number of books in that term, and the rest are spread as usual. If switching editions and spreading never come to agree, the rules on editions win.
+- A copy isn't ordered for an earlier term just to save a substitute. It is if that lets another copy be left off, so a term that shows no shortage can have an order.
 - An edition with a `;` in its name can be required, but `also_accepts` reads it as two names.
 - A count is a whole number from 0 to 4,294,967,295.
 - A loan that's due today isn't overdue, and a term that starts today is still forecast.
