@@ -1,8 +1,8 @@
 # Notes
 
 ## Open questions
-- Should a term have its own wording when it shows a shortage that the hand-out cures? A class may be handed another edition because a later term's order makes up for it. The short term then says "Nothing more to order: the earlier terms' orders cover this one", even if nothing has been ordered yet. The ticket gives no new line, so the old one stays.
-- May a class take a book from another course in its first term, to spare a *continuing* class that starts later? The ticket's rules only hand out the one-term classes' books afresh. So for now it takes such a substitute only if nobody loses a book in that term.
+- What should be ordered for a course that doesn't permit the replacement? The ticket says to buy the replacement, but that would break rule 1 or rule 5. So the replaced edition is still ordered, for just the students who would otherwise have no book, and the report has no line that says why. Adding the replacement to the course's `also_accepts` ends that.
+- Should a larger order be placed to avoid a replaced edition? If the same ordered copies serve a course that permits the replacement in one term, and one that requires a third edition and doesn't in another, they're still ordered. Buying both the replacement and the third edition would take up to twice as many.
 
 ## Rules that must always hold
 1. A student gets a different edition only if the course explicitly permits it.
@@ -21,6 +21,9 @@
     - lets a copy be left off the order.
 12. A title is ordered exactly when some term shows it short. If it isn't, its hand-out agrees with the substitutes shown.
 13. A title with no continuing class is forecast term by term, just as if enrollment.csv had no `through` column.
+14. Where the order would buy a replaced edition, it buys the replacement instead, as far as rules 1 and 5 allow. No ordered copy could be exchanged for its replacement, even by giving one continuing student another permitted edition.
+15. A title with no replaced edition has the same shortages, order and hand-out as if books.csv had no `replaced_by` column.
+16. Marking an edition as replaced never takes a copy out of the stock, or changes the tables of what happens if nothing is ordered.
 
 ## Other rules
 - Names and copy numbers match whatever their case and the spaces around them. Leading zeros matter in a title, an edition, a term or a course.
@@ -39,7 +42,11 @@
 - A count is a whole number from 0 to 4,294,967,295.
 - A loan that's due today isn't overdue, and a term that starts today is still forecast.
 - It's an error if no term is left to forecast, so that an old file can't read as "nothing to order".
-- The order names an edition only if a course requires it and is short of it, even where buying one that's only accepted would take fewer copies.
+- The order names only editions that short courses require, and their replacements, even where buying one that's only accepted would take fewer copies.
+- A course that permits a replacement gives up the copies that the school owns, where that saves ordering a replaced edition for a course that doesn't.
+- An edition that names itself in `replaced_by` "is itself replaced". That column's mistakes are looked for after the rest of books.csv's, and name the book as the row writes it.
+- To spare a continuing class that starts later, a class takes a substitute only if nobody loses a book in that term.
+- A short term with no order of its own reads "Nothing more to order: the earlier terms' orders cover this one." if any edition of one of its short titles was ordered earlier, and otherwise "Nothing to order yet: following the hand-out covers this term."
 - In the stock table a copy has one reason for not counting: damaged comes first, then overdue, then due too late.
 - Substitutes are counted over the whole title, so one course may give up its edition if two others then keep theirs. Among equally good ways, they aren't spread evenly over the courses.
 - A student who lacks books in two courses counts twice.
