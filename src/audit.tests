@@ -94,9 +94,9 @@ pub fn expect_right_report(school: RandomSchool, report: Str) {
     term = school.terms[at]
     page.expect_line("== {term.name}: {date(term.starts)} to {date(term.ends)} ==")
     served = page.shares(school, at)
-    short = page.expect_shortages(school, at, served)
+    short_titles = page.expect_shortages(school, at, served)
     page.expect_substitutes(school, at, served)
-    page.expect_delivery(school, at, short, edit bought)
+    page.expect_delivery(school, at, short_titles, edit bought)
     for title, copies in bought { arrived[title].push(copies.map(count => Size(count))) }
   }
 
@@ -154,13 +154,13 @@ fn Page.shares(self, school: RandomSchool, term: Int) -> Map<Text, Int> {
   served
 }
 
-// Returns the number of students without a book.
+// Returns the titles that are short.
 fn Page.expect_shortages(
   edit self,
   school: RandomSchool,
   term: Int,
   served: Map<Text, Int>,
-) -> Int {
+) -> List<Int> {
   var course_rows = List<Text>(), short_titles = List<Int>(), all_students = 0, all_short = 0
   for course in school.courses {
     students = school.in_term(course, term).students
@@ -186,7 +186,7 @@ fn Page.expect_shortages(
 
   expect @has_line("Stock of the titles that are short:") == (all_short > 0)
   expect @read_table("Book|Owned|Damaged|Overdue|Due too late|Available") == stock_rows
-  all_short
+  short_titles
 }
 
 // A course's other books are of its required edition, so the table gives the whole allocation.
@@ -235,7 +235,7 @@ fn Page.expect_delivery(
   edit self,
   school: RandomSchool,
   term: Int,
-  short: Int,
+  short_titles: [Int],
   edit bought: List<List<Int>>,
 ) {
   advice = @lines.pop_front()
@@ -246,8 +246,10 @@ fn Page.expect_delivery(
   expect advice
     == if lacking.sum() > 0 {
       "Order {count_copies(lacking.sum())}, to arrive before {date(school.terms[term].starts)}:"
-    } else if short > 0 {
+    } else if short_titles.any(title => bought[title].sum() > 0) {
       "Nothing more to order: the earlier terms' orders cover this one."
+    } else if short_titles.size > 0 {
+      "Nothing to order yet: following the hand-out covers this term."
     } else {
       "Nothing to order."
     }

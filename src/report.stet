@@ -10,8 +10,10 @@ import ./school { School }
 pub fn render(school: School, forecast: Forecast) -> Text {
   var sections = introduction(school, forecast)
   handed = forecast.hand_outs.flat_map(rows => rows).sorted_by(row => row.course)
+  var ordered_titles = Set<Size>()
   for at, term in forecast.terms {
-    sections.append(term_sections(school, term, forecast.today))
+    sections.append(term_sections(school, term, forecast.today, ordered_titles))
+    for purchase in term.purchases { ordered_titles.add(purchase.book.title) }
     starting = handed.filter(row => row.class.first == forecast.begun.size + at)
     sections.push(
       titled(
@@ -46,15 +48,23 @@ fn introduction(school: School, forecast: Forecast) -> List<Text> {
   [text]
 }
 
-fn term_sections(school: School, forecast: TermForecast, today: Date) -> List<Text> {
+// `ordered_titles` has those that are ordered under an earlier term.
+fn term_sections(
+  school: School,
+  forecast: TermForecast,
+  today: Date,
+  ordered_titles: Set<Size>,
+) -> List<Text> {
   term = forecast.term
   students = forecast.outcomes.sum(outcome => outcome.students)
   short = forecast.outcomes.sum(outcome => outcome.without_book)
   ordered = forecast.purchases.sum(purchase => purchase.copies)
   advice = if ordered > 0 {
     "Order {count_copies(ordered)}, to arrive before {term.starts}:"
-  } else if short > 0 {
+  } else if ordered_titles.has_any(short_titles(school, forecast)) {
     "Nothing more to order: the earlier terms' orders cover this one."
+  } else if short > 0 {
+    "Nothing to order yet: following the hand-out covers this term."
   } else {
     "Nothing to order."
   }
@@ -81,14 +91,19 @@ fn short_courses(school: School, forecast: TermForecast) -> Text {
   tabulate(["Course", "Requires"], ["Students", "Without a book"], rows)
 }
 
-fn short_stock(school: School, forecast: TermForecast, today: Date) -> Text {
-  var titles = Set<Size>(), rows = List<List<Text>>()
+fn short_titles(school: School, forecast: TermForecast) -> Set<Size> {
+  var titles = Set<Size>()
   for outcome in forecast.outcomes {
     if outcome.without_book > 0 { titles.add(school.courses[outcome.course].requires.title) }
   }
 
+  titles
+}
+
+fn short_stock(school: School, forecast: TermForecast, today: Date) -> Text {
+  var rows = List<List<Text>>()
   starts = forecast.term.starts
-  for title in titles {
+  for title in short_titles(school, forecast) {
     for at, edition in school.inventory.titles[title].editions {
       rows.push(
         numbered_row(

@@ -423,3 +423,23 @@ test "a copy isn't brought forward just to save a substitute" {
   expect text.contains("  Drawing  Winter   Art (1st)       9\n")
   expect text.contains("Order 6 copies, to arrive before 2028-03-20:")
 }
+
+test "a short term that the hand-out cures has nothing to order yet, whatever other titles had" {
+  drawing = each(0, 5)
+  files = samples.files(
+    books: "Algebra,2nd,10\nAlgebra,3rd,10\nArt,1st,0",
+    courses: "Algebra I,Algebra,3rd,2nd\nHonors,Algebra,3rd,\nReview,Algebra,2nd,\nDrawing,Art,1st,",
+    enrollment: "Fall,Algebra I,10,Spring\nWinter,Honors,10,\nSpring,Review,10,\nSummer,Review,20,\n"
+      + "Fall,Drawing,{drawing},",
+    terms: "{samples.three_terms}\nSummer,2028-06-12,2028-07-28",
+    has_through: true,
+  )
+  text = report_on("2027-06-15", files)
+  expect text.lines().filter(each => each.starts_with("Nothing") or each.starts_with("Order")) == [
+    if drawing == 0 { "Nothing to order." } else { "Order 5 copies, to arrive before 2027-09-01:" },
+    "Nothing to order yet: following the hand-out covers this term.",
+    "Order 10 copies, to arrive before 2028-03-20:",
+    "Nothing more to order: the earlier terms' orders cover this one.",
+    if drawing == 0 { "Order 10 copies in all:" } else { "Order 15 copies in all:" },
+  ]
+}
