@@ -5,7 +5,7 @@ import unicode { name_key }
 import ./sheets { Name, Place, Sheet }
 import ./stock { Edition, ListedCopy }
 
-data BookRow { title: Name, edition: Name, copies: u32 }
+data BookRow { title: Name, edition: Name, copies: u32, replaced_by: Text }
 data LoanRow { title: Name, edition: Name, number: Name, due: Date }
 data DamagedRow { title: Name, edition: Name, number: Name }
 
@@ -36,13 +36,7 @@ pub fn Inventory.read(books: Sheet, loans: Sheet, damaged: Sheet) -> Inventory {
     damaged_count(result.titles) == damaged.rows<DamagedRow>().size
   }
 
-  var inventory = Inventory {}
-  for (place, row) in books.rows<BookRow>() {
-    invariant damaged_count(inventory.titles) == 0
-
-    inventory.add_edition(place, row)
-  }
-
+  var inventory = Inventory.read_books(books)
   for (place, row) in loans.rows<LoanRow>() {
     invariant damaged_count(inventory.titles) == 0
 
@@ -79,6 +73,42 @@ pub fn Inventory.find(self, place: Place, title: Str, edition: Str) -> BookId {
 }
 
 pub fn describe(title: Str, edition: Str) -> Text { "{title} ({edition})" }
+
+fn Inventory.read_books(books: Sheet) -> Inventory {
+  claim if succeeds { damaged_count(result.titles) == 0 }
+
+  var inventory = Inventory {}
+  rows = books.rows<BookRow>(optional: ["replaced_by"])
+  for (place, row) in rows {
+    invariant damaged_count(inventory.titles) == 0
+
+    inventory.add_edition(place, row)
+  }
+
+  for (book, replacement) in inventory.find_replacements(rows) {
+    invariant damaged_count(inventory.titles) == 0
+
+    inventory.titles[book.title].editions[book.edition].replaced_by = replacement.edition
+  }
+
+  inventory
+}
+
+// Pairs each replaced book with its replacement, which may be listed on a later line.
+fn Inventory.find_replacements(self, rows: [(Place, BookRow)]) -> List<(BookId, BookId)> {
+  marked = rows.filter(((_, row)) => not unicode.trim(row.replaced_by).is_empty())
+  replaced = Set.of(marked.map(((place, row)) => @find(place, row.title, row.edition)))
+  marked.map(((place, row)) => {
+    replacement = @find(place, row.title, row.replaced_by)
+    if replaced.has(replacement) {
+      fail place.mistake(
+        "{describe(row.title, row.replaced_by)} is itself replaced. Name the edition that's in print"
+      )
+    }
+
+    (@find(place, row.title, row.edition), replacement)
+  })
+}
 
 fn Inventory.add_edition(edit self, place: Place, row: BookRow) {
   key = (name_key(row.title), name_key(row.edition))

@@ -90,3 +90,14 @@ test "which copies the rows name decides the outcome, however they're written" (
     }
   }
 }
+
+fn read_replacements(rows: Str, column: Str = "replaced_by") -> List<List<Size?>> {
+  books = Sheet { name: "books.csv", text: "title,edition,copies,{column}\n{rows}" }
+  Inventory.read_books(books).titles.map(title => title.editions.map(each => each.replaced_by))
+}
+
+test "a replacement is an edition of the same title, on any line and in any case" {
+  rows = "Math,3rd,1,\nArt,1st,5, 3RD \nArt,3rd,0,\u{a0}\nART,2nd,5,3rd"
+  expect read_replacements(rows, each("replaced_by", "Replaced By")) == [[none], [1, none, 1]]
+  expect read_replacements(rows, "replacd_by") == [[none], [none, none, none]]
+}

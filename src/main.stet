@@ -12,7 +12,7 @@ import ./sheets { Mistake, Sheet }
 // Forecasts textbook shortages term by term, and says how many copies to order.
 //
 // FOLDER has six CSV files, whose first lines name these columns:
-//   books.csv       title, edition, copies
+//   books.csv       title, edition, copies, and optionally replaced_by
 //   loans.csv       title, edition, copy, due
 //   damaged.csv     title, edition, copy
 //   terms.csv       term, starts, ends

@@ -85,6 +85,30 @@ test "a mistake in the column through stops the forecast at its line" with scena
   })
 }
 
+test "a mistake in the column replaced_by stops the forecast at its line" with scenarios {
+  unlisted = "isn't in books.csv. If the school has none, list it with 0 copies"
+  replaced = "is itself replaced. Name the edition that's in print"
+  (rows, message) = each(
+    ("Chemistry,8th,77,10th\nChemistry,9th,0,", "line 2: Chemistry (10th) {unlisted}"),
+    ("Physics,9th,0,\nChemistry,8th,77,9th", "line 3: Chemistry (9th) {unlisted}"),
+    (
+      "Chemistry,8th,77,9th\nChemistry,9th,0,10th\nChemistry,10th,0,",
+      "line 2: Chemistry (9th) {replaced}",
+    ),
+    (
+      "Chemistry,10th,0,\nChemistry,9th,0,10th\nChemistry,8th,77,9TH",
+      "line 4: Chemistry (9TH) {replaced}",
+    ),
+    ("Chemistry,8th,77,9th\nChemistry,9th,0,8th", "line 2: Chemistry (9th) {replaced}"),
+    ("Chemistry,8th,77,8th", "line 2: Chemistry (8th) {replaced}"),
+  )
+  with_example(() => {
+    write_file("school/books.csv", "title,edition,copies,replaced_by\n{rows}")
+    expect run_command("school --today 2027-06-15")
+      == CommandResult { exit_code: 1, stderr: "textbooks: books.csv, {message}\n" }
+  })
+}
+
 test "a comma in a cell isn't hidden by a spare last column" with scenarios {
   (name, text) = each(
     ("enrollment.csv", "term,course,students,\nFall 2027,Biology,1,600"),

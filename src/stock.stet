@@ -4,9 +4,14 @@ import time { Date }
 // A copy that's damaged, on loan or both. Each has one record, so none is taken off twice.
 pub data ListedCopy { is_damaged: Bool = false, due: Date? = none }
 
-// The copies that aren't listed are on the shelf, in good condition.
-pub data Edition { name: Text, owned: u32, listed: List<ListedCopy> = [] }
-  where listed.size <= owned
+// The copies that aren't listed are on the shelf, in good condition. `replaced_by` is the position
+// of another edition of the title.
+pub data Edition {
+  name: Text,
+  owned: u32,
+  listed: List<ListedCopy> = [],
+  replaced_by: Size? = none,
+} where listed.size <= owned
 
 pub type Status = available | damaged | overdue | due_too_late
 
