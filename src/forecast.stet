@@ -224,11 +224,12 @@ fn plan_title(school: School, today: Date, title: Size, courses: [Size], first: 
   )
 
   edition_count = school.inventory.titles[title].editions.size
+  replaced_by = school.inventory.titles[title].editions.map(edition => edition.replaced_by)
   one_term = needs_from(school, today, title, courses, first, [])
   classes = hand_out.classes_of(school.courses, courses, first)
   if classes.is_empty() {
     unordered = one_term.map(need => sharing.share_out(need.stock, need.demands))
-    bought = orders.schedule(one_term, edition_count)
+    bought = orders.schedule(one_term, replaced_by)
     handed = hand_out.list(school.courses, courses, first, [])
     return TitlePlan { courses, unordered, handed, needs: one_term, bought }
   }

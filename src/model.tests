@@ -27,6 +27,31 @@ pub fn random_accepts(edit rng: Rng, count: Int) -> [Bool; 4] {
   accepts
 }
 
+// Replaces about half of `count` editions, each by one that isn't replaced.
+pub fn random_replacements(edit rng: Rng, count: Size) -> List<Size?> {
+  newest = rng.below(count)
+  editions = List.filled_by(count, edition => Size(edition))
+  in_print = editions.filter(edition => edition == newest or rng.below(3) == 0)
+  editions.map(edition => {
+    if in_print.has(edition) { none } else { some(in_print[rng.below(in_print.size)]) }
+  })
+}
+
+// Leaves a copy off the order, and buys its replacement instead if it has one.
+pub fn exchanging_one(order: [Size], edition: Int, replaced_by: [Size?]) -> List<Size> {
+  var other = copy order
+  other[edition] -= 1
+  if replaced_by[edition] is some(newer) { other[newer] += 1 }
+  other
+}
+
+// The order as the clerk would redo it by hand.
+pub fn exchanging_all(order: [Size], replaced_by: [Size?]) -> List<Size> {
+  var other = order.map(_ => Size(0))
+  for edition, copies in order { other[replaced_by[edition] else edition] += copies }
+  other
+}
+
 pub fn sizes(numbers: [Few]) -> List<Size> { numbers.map(number => Size(number)) }
 
 // By Hall's theorem, this is the worst gap between a set of editions' copies and the students who

@@ -1,6 +1,6 @@
 // Decides how many copies of one title to order, and for which term. A copy that's bought for one
 // term serves the later ones too.
-part proofs/cover
+part replacements, proofs/cover
 
 import ./allocation { Allocation, Demand }
 import ./sharing
@@ -55,11 +55,14 @@ pub spec fn is_schedule(bought: [List<Size>], terms: [Need], edition_count: Int)
 
 // Returns the copies of each edition that have been bought after 0, 1, 2 and so on of the terms.
 // So the last is the whole order, and each term's delivery is the difference between two.
-pub fn schedule(terms: [Need], edition_count: Size) -> List<List<Size>> {
-  require every term in terms { term.stock.size == edition_count }
-  claim is_schedule(result, terms, edition_count)
+pub fn schedule(terms: [Need], replaced_by: [Size?]) -> List<List<Size>> {
+  require every term in terms { term.stock.size == replaced_by.size }
+  claim is_schedule(result, terms, replaced_by.size)
 
-  trim_and_schedule(fill_every_gap(terms, edition_count), terms)
+  bought = trim_and_schedule(fill_every_gap(terms, replaced_by.size), terms)
+  order = bought[terms.size]
+  if replacements_for(order, replaced_by).is_empty() { return bought }
+  schedule_within(in_print(order, replaced_by, terms), terms, replaced_by.size)
 }
 
 // The same, but it only buys copies that are in `order`, which has to be enough.

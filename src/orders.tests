@@ -1,3 +1,4 @@
+import random
 import ./model { Few, SmallCourses }
 
 fn one_course(students: u32, required: Size, take also_accepts: List<Size> = []) -> Need {
@@ -6,7 +7,7 @@ fn one_course(students: u32, required: Size, take also_accepts: List<Size> = [])
 
 // What has to arrive before each term starts.
 fn deliveries_for(terms: [Need], edition_count: Size) -> List<List<Size>> {
-  bought = schedule(terms, edition_count)
+  bought = schedule(terms, List<Size?>.filled(edition_count, none))
   List.filled_by(
     terms.size,
     at => List.filled_by(
@@ -35,18 +36,17 @@ test "with no terms there's nothing to order" { expect deliveries_for([], 2).is_
 data SmallTerm { stock: [Few; 4], courses: SmallCourses }
 type SmallYear = List<SmallTerm> where it.size <= 4
 
+fn SmallTerm.need(self) -> Need {
+  Need { stock: model.sizes(@stock), demands: @courses.map(each => each.demand()) }
+}
+
 fn SmallTerm.short_with(self, bought: [Size]) -> Int {
   stock = List.filled_by(4, edition => Size(@stock[edition] + bought[edition]))
   model.unavoidable_shortage(stock, @courses)
 }
 
 test "the order is enough, comes no sooner than needed and has no spare copy" (year: SmallYear) {
-  terms = year.map(term => Need {
-    stock: model.sizes(term.stock),
-    demands: term.courses.map(each => each.demand()),
-  })
-
-  deliveries = deliveries_for(terms, 4)
+  deliveries = deliveries_for(year.map(term => term.need()), 4)
   var bought = List.filled(4, Size(0))
   for at, term in year {
     expect deliveries[at].sum() == term.short_with(bought)
@@ -60,5 +60,43 @@ test "the order is enough, comes no sooner than needed and has no spare copy" (y
     var fewer = copy bought
     fewer[edition] -= 1
     expect year.any(term => term.short_with(fewer) > 0)
+  }
+}
+
+fn whole_order(terms: [Need], replaced_by: [Size?]) -> List<Size> {
+  schedule(terms, replaced_by)[terms.size]
+}
+
+test "a replaced edition is ordered only for those who can't use its replacement" {
+  (strict, replaced, in_print) = each((8, 0, 13), (10, 0, 15), (14, 4, 15))
+  var term = one_course(15, 0, [1])
+  term.demands.push(Demand { students: u32(strict), required: 0 })
+  expect whole_order([term], [1, none]) == [Size(replaced), Size(in_print)]
+  expect whole_order([one_course(15, 0)], [1, none]) == [5, 0]
+}
+
+test "replaced copies that one term can't do without serve the others too" {
+  expect whole_order([one_course(18, 0, [1]), one_course(15, 0)], [1, none]) == [5, 3]
+}
+
+test "each edition is exchanged for its own replacement, though another would do" {
+  demands = List.filled_by(2, required => Demand { students: 5, required, also_accepts: [2, 3] })
+  expect whole_order([Need { stock: [1, 2, 0, 0], demands }], [2, 3, none, none]) == [0, 0, 4, 3]
+}
+
+test "replacements take the place of all the copies that they can" (year: SmallYear, seed: u64) {
+  var rng = random.new(seed)
+  replaced_by = model.random_replacements(edit rng, 4)
+  terms = year.map(term => term.need())
+  order = whole_order(terms, replaced_by)
+  expect year.all(term => term.short_with(order) == 0)
+  for edition, copies in order {
+    if copies == 0 { continue }
+    expect year.any(term => term.short_with(model.exchanging_one(order, edition, replaced_by)) > 0)
+  }
+
+  by_hand = model.exchanging_all(whole_order(terms, [none, none, none, none]), replaced_by)
+  if year.all(term => term.short_with(by_hand) == 0) {
+    expect every edition, copies in order { copies <= by_hand[edition] }
   }
 }

@@ -443,3 +443,138 @@ test "a short term that the hand-out cures has nothing to order yet, whatever ot
     if drawing == 0 { "Order 10 copies in all:" } else { "Order 15 copies in all:" },
   ]
 }
+
+test "the replacement is ordered, though no course requires it" {
+  files = samples.files(
+    books: "Chemistry,8th,77,9th\nChemistry,9th,0,",
+    courses: "Chemistry,Chemistry,8th,9th",
+    enrollment: "Fall,Chemistry,96\nSpring,Chemistry,100",
+    has_replaced_by: true,
+  )
+  expect report_on("2027-06-15", files) == """
+    Textbook forecast as of 2027-06-15
+    Shortages are what would happen if nothing were ordered.
+
+    == Fall: 2027-09-01 to 2027-12-17 ==
+
+    Students without a book: 19 of 96
+      Course     Requires         Students  Without a book
+      Chemistry  Chemistry (8th)        96              19
+
+    Stock of the titles that are short:
+      Book             Owned  Damaged  Overdue  Due too late  Available
+      Chemistry (8th)     77        0        0             0         77
+      Chemistry (9th)      0        0        0             0          0
+
+    Order 19 copies, to arrive before 2027-09-01:
+      Book             Copies
+      Chemistry (9th)      19
+
+    == Spring: 2028-01-10 to 2028-05-26 ==
+
+    Students without a book: 23 of 100
+      Course     Requires         Students  Without a book
+      Chemistry  Chemistry (8th)       100              23
+
+    Stock of the titles that are short:
+      Book             Owned  Damaged  Overdue  Due too late  Available
+      Chemistry (8th)     77        0        0             0         77
+      Chemistry (9th)      0        0        0             0          0
+
+    Order 4 copies, to arrive before 2028-01-10:
+      Book             Copies
+      Chemistry (9th)       4
+
+    == All terms ==
+
+    Order 23 copies in all:
+      Book             Copies
+      Chemistry (9th)      23
+
+    """
+}
+
+test "a replacement that is also short itself has one row in the order" {
+  var files = samples.files(
+    books: "",
+    courses: "Algebra I,Algebra,2nd,3rd\nHonors Algebra,Algebra,3rd,\nBiology,Biology,4th,5th\nPhysics,Physics,1st,",
+    enrollment: "Fall,Algebra I,25\nFall,Honors Algebra,14\nFall,Biology,30\nFall,Physics,10",
+    terms: "Fall,2027-09-01,2027-12-17",
+  )
+  files.books.text = "title,replaced_by,edition,copies\n"
+    + "Algebra, 3RD ,2nd,20\nAlgebra,,3rd,10\nBiology,5th,4th,30\nBiology,,5th,0\nPhysics,,1st,8"
+  expect report_on("2027-06-15", files) == """
+    Textbook forecast as of 2027-06-15
+    Shortages are what would happen if nothing were ordered.
+
+    == Fall: 2027-09-01 to 2027-12-17 ==
+
+    Students without a book: 11 of 79
+      Course          Requires       Students  Without a book
+      Algebra I       Algebra (2nd)        25               5
+      Honors Algebra  Algebra (3rd)        14               4
+      Physics         Physics (1st)        10               2
+
+    Stock of the titles that are short:
+      Book           Owned  Damaged  Overdue  Due too late  Available
+      Algebra (2nd)     20        0        0             0         20
+      Algebra (3rd)     10        0        0             0         10
+      Physics (1st)      8        0        0             0          8
+
+    Order 11 copies, to arrive before 2027-09-01:
+      Book           Copies
+      Algebra (3rd)       9
+      Physics (1st)       2
+
+    == All terms ==
+
+    Order 11 copies in all:
+      Book           Copies
+      Algebra (3rd)       9
+      Physics (1st)       2
+
+    """
+}
+
+test "two editions with the same replacement make one row in the order" {
+  files = samples.files(
+    books: "Algebra,3rd,2,\nAlgebra,1st,10,3rd\nAlgebra,2nd,10,3rd",
+    courses: "Algebra I,Algebra,1st,3rd\nAlgebra Review,Algebra,2nd,3rd",
+    enrollment: "Fall,Algebra I,15\nFall,Algebra Review,15",
+    terms: "Fall,2027-09-01,2027-12-17",
+    has_replaced_by: true,
+  )
+  expect report_on("2027-06-15", files) == """
+    Textbook forecast as of 2027-06-15
+    Shortages are what would happen if nothing were ordered.
+
+    == Fall: 2027-09-01 to 2027-12-17 ==
+
+    Students without a book: 8 of 30
+      Course          Requires       Students  Without a book
+      Algebra I       Algebra (1st)        15               4
+      Algebra Review  Algebra (2nd)        15               4
+
+    Stock of the titles that are short:
+      Book           Owned  Damaged  Overdue  Due too late  Available
+      Algebra (3rd)      2        0        0             0          2
+      Algebra (1st)     10        0        0             0         10
+      Algebra (2nd)     10        0        0             0         10
+
+    Courses that would use another edition:
+      Course          Book           Copies
+      Algebra I       Algebra (3rd)       1
+      Algebra Review  Algebra (3rd)       1
+
+    Order 8 copies, to arrive before 2027-09-01:
+      Book           Copies
+      Algebra (3rd)       8
+
+    == All terms ==
+
+    Order 8 copies in all:
+      Book           Copies
+      Algebra (3rd)       8
+
+    """
+}

@@ -15,10 +15,17 @@ pub fn files(
   damaged: Str = "",
   terms: Str = two_terms,
   has_through: Bool = false,
+  has_replaced_by: Bool = false,
 ) -> Files {
   columns = if has_through { "term,course,students,through" } else { "term,course,students" }
+  book_columns = if has_replaced_by {
+    "title,edition,copies,replaced_by"
+  } else {
+    "title,edition,copies"
+  }
+
   Files {
-    books: Sheet { name: "books.csv", text: "title,edition,copies\n{books}" },
+    books: Sheet { name: "books.csv", text: "{book_columns}\n{books}" },
     loans: Sheet { name: "loans.csv", text: "title,edition,copy,due\n{loans}" },
     damaged: Sheet { name: "damaged.csv", text: "title,edition,copy\n{damaged}" },
     terms: Sheet { name: "terms.csv", text: "term,starts,ends\n{terms}" },
