@@ -1,5 +1,6 @@
 // Plans a title that has continuing classes, both without an order and with one.
 import ./allocation { Allocation }
+import ./exchange
 import ./orders { Need }
 import ./plan { Continuing, Plan }
 import ./switches
@@ -11,8 +12,8 @@ pub data Outlook {
   hand_out: List<List<Int>>,    // by class and then edition, counting the order
 }
 
-// `needs` has only the one-term classes' students.
-pub fn Outlook.of(needs: [Need], classes: [Continuing]) -> Outlook {
+// `needs` has only the one-term classes' students, and `replaced_by` is by edition.
+pub fn Outlook.of(needs: [Need], classes: [Continuing], replaced_by: [Size?]) -> Outlook {
   claim plan.are_kept(result.unordered, classes)
   claim result.unordered.size == needs.size
   claim every term, books in result.unordered { books.stock == needs[term].stock }
@@ -22,6 +23,7 @@ pub fn Outlook.of(needs: [Need], classes: [Continuing]) -> Outlook {
   var ordered = copy unordered
   ordered.buy_for_everyone()
   settle_order(edit ordered)
+  while exchange.for_replacements(edit ordered, replaced_by) { settle_order(edit ordered) }
 
   // The spare copies can let classes swap editions, and so find a plan that needs no order after
   // all.

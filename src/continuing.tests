@@ -19,7 +19,7 @@ fn deliveries(year: Year, outlook: Outlook) -> List<List<Size>> {
 }
 
 fn expect_right_plans(year: Year) {
-  outlook = Outlook.of(year.needs(), year.classes)
+  outlook = Outlook.of(year.needs(), year.classes, year.replaced_by)
   given = outlook.unordered.map(books => books.given)
   year.expect_right_sharing(given)
   year.expect_fair(given)
@@ -32,10 +32,51 @@ test "a random year's plans keep all the rules" (seed: u64) {
   for _ in 0..10 { expect_right_plans(Year.random(edit rng)) }
 }
 
+test "they keep them with replaced editions, which change only the order and the hand-out" (
+  seed: u64,
+) {
+  var rng = random.new(seed)
+  for _ in 0..10 {
+    var year = Year.random(edit rng)
+    unmarked = Outlook.of(year.needs(), year.classes, year.replaced_by)
+    year.replaced_by = model.random_replacements(edit rng, year.replaced_by.size)
+    expect_right_plans(year)
+    expect Outlook.of(year.needs(), year.classes, year.replaced_by).unordered == unmarked.unordered
+  }
+}
+
+test "if every course permits the replacements, they're ordered copy for copy, or fewer" (
+  seed: u64,
+) {
+  var rng = random.new(seed)
+  for _ in 0..10 {
+    var year = Year.random(edit rng)
+    replaced_by = model.random_replacements(edit rng, year.replaced_by.size)
+    for edit courses in year.courses {
+      for edit course in courses {
+        for edition, replacement in replaced_by {
+          if replacement is some(newer) and course.can_use(edition) { course.accepts[newer] = true }
+        }
+      }
+    }
+
+    unmarked = Outlook.of(year.needs(), year.classes, year.replaced_by)
+    by_hand = model.exchanging_all(unmarked.order, replaced_by)
+    order = Outlook.of(year.needs(), year.classes, replaced_by).order
+    expect every edition, copies in order { copies <= by_hand[edition] }
+  }
+}
+
 // Each course has its required edition, those that it accepts and its students in each of two
 // terms. If the second has none, the first term's class continues.
 fn two_terms(stock: [List<Size>], courses: [(Int, List<Int>, Int, Int?)]) -> Year {
-  var year = Year { stock, courses: [[], []], classes: [] }
+  var year = Year {
+    stock,
+    courses: [[], []],
+    classes: [],
+    replaced_by: List<Size?>.filled(stock[0].size, none),
+  }
+
   for course, (required, others, students, later) in courses {
     var accepts = [false; 4]
     for edition in others { accepts[edition] = true }
@@ -105,8 +146,10 @@ test "a year with tiny and huge numbers mixed is planned at once" (seed: u64) {
     }
 
     for edit class in classes { class.students = tiny_or_huge(edit rng) }
-    outlook = Outlook.of(needs, classes)
-    expect (outlook.order.sum() > 0) == outlook.unordered.any(books => books.shortage() > 0)
+    for replaced_by in [year.replaced_by, model.random_replacements(edit rng, stock.size)] {
+      outlook = Outlook.of(needs, classes, replaced_by)
+      expect (outlook.order.sum() > 0) == outlook.unordered.any(books => books.shortage() > 0)
+    }
   }
 }
 

@@ -234,7 +234,7 @@ fn plan_title(school: School, today: Date, title: Size, courses: [Size], first: 
     return TitlePlan { courses, unordered, handed, needs: one_term, bought }
   }
 
-  outlook = Outlook.of(one_term, classes)
+  outlook = Outlook.of(one_term, classes, replaced_by)
   handed = hand_out.list(school.courses, courses, first, outlook.hand_out)
   needs = needs_from(school, today, title, courses, first, handed)
   bought = orders.schedule_within(outlook.order, needs, edition_count)

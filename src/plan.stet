@@ -33,6 +33,20 @@ pub fn TermPlan.without_book(self, course: Size) -> Int {
   @demands[course].students - @given[course].sum()
 }
 
+// What the term needs, if continuing students can use only the editions that they have.
+pub fn TermPlan.pinned_need(self) -> Need {
+  var demands = copy @demands
+  for course, row in @given {
+    if @classes[course] is none { continue }
+    demands[course].students = 0
+    for required, copies in row {
+      if copies > 0 { demands.push(Demand { students: u32(copies), required }) }
+    }
+  }
+
+  Need { stock: @stock, demands }
+}
+
 pub type Plan { pub readonly classes: List<Continuing>, pub readonly terms: List<TermPlan> }
 
 // Shares out each term's copies in turn, with no thought for the later terms. `needs` has only the
@@ -65,7 +79,7 @@ pub fn Plan.handed(self, term: Size, course: Size, edition: Size) -> Int {
 }
 
 // The course has the copies until its class ends. A negative number takes them back.
-fn Plan.hand(edit self, term: Size, course: Size, edition: Size, copies: Int) {
+pub fn Plan.hand(edit self, term: Size, course: Size, edition: Size, copies: Int) {
   last = @terms[term].classes[course]?.last else term
   for at in term..=last { @terms[at].given[course][edition] += copies }
 }
@@ -205,20 +219,41 @@ pub fn Plan.restock(edit self, bought: [List<Size>]) {
   @refill()
 }
 
-// What each term needs, if continuing students can use only the editions that they have.
-pub fn Plan.pinned_needs(self) -> List<Need> {
-  @terms.map(term => {
-    var demands = copy term.demands
-    for course, row in term.given {
-      if term.classes[course] is none { continue }
-      demands[course].students = 0
-      for required, copies in row {
-        if copies > 0 { demands.push(Demand { students: u32(copies), required }) }
-      }
-    }
+pub fn Plan.pinned_needs(self) -> List<Need> { @terms.map(term => term.pinned_need()) }
 
-    Need { stock: term.stock, demands }
-  })
+// The same plan, where the other courses have no students.
+pub fn Plan.only_for(self, is_included: fn(Demand) -> Bool) -> Plan {
+  var plan = copy self
+  for edit term in plan.terms {
+    for course in 0..term.demands.size {
+      if is_included(term.demands[course]) { continue }
+      term.demands[course].students = 0
+      term.given[course] = List.filled(term.stock.size, 0)
+    }
+  }
+
+  plan
+}
+
+// Takes in the editions that the courses have in a plan from `only_for`.
+pub fn Plan.follow(edit self, partial: Plan) {
+  for term, now in partial.terms {
+    for course, row in now.given {
+      if now.demands[course].students > 0 { @terms[term].given[course] = row }
+    }
+  }
+}
+
+// Moves these editions from the order to the stock, from the first term on.
+pub fn Plan.count_as_owned(edit self, is_moved: fn(Size) -> Bool) {
+  order = copy @order()
+  for edition, copies in order {
+    if not is_moved(edition) { continue }
+    for edit term in @terms {
+      term.stock[edition] += copies
+      term.bought[edition] = 0
+    }
+  }
 }
 
 // Changes the copies that a course has in just one term, or with no course, those that are bought.

@@ -198,7 +198,13 @@ pub fn RandomSchool.in_term(self, course: Course, term: Int) -> SmallCourse {
 }
 
 pub fn RandomSchool.year(self, title: Int) -> Year {
-  var year = Year { stock: [], courses: [], classes: [] }
+  var year = Year {
+    stock: [],
+    courses: [],
+    classes: [],
+    replaced_by: List<Size?>.filled(@copies[title].size, none),
+  }
+
   start = @first_coming()
   for term in start..@terms.size {
     year.stock.push(@stock(title, term))

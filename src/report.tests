@@ -578,3 +578,58 @@ test "two editions with the same replacement make one row in the order" {
 
     """
 }
+
+test "the hand-out has the replaced copies that are owned, and the replacements that are ordered" {
+  files = samples.files(
+    books: "Chemistry,8th,22,9th\nChemistry,9th,0,",
+    courses: "Chemistry,Chemistry,8th,9th",
+    enrollment: "Fall,Chemistry,25,Spring",
+    damaged: "Chemistry,8th,1\nChemistry,8th,2",
+    has_through: true,
+    has_replaced_by: true,
+  )
+  expect report_on("2027-06-15", files) == """
+    Textbook forecast as of 2027-06-15
+    Shortages are what would happen if nothing were ordered.
+
+    == Fall: 2027-09-01 to 2027-12-17 ==
+
+    Students without a book: 5 of 25
+      Course     Requires         Students  Without a book
+      Chemistry  Chemistry (8th)        25               5
+
+    Stock of the titles that are short:
+      Book             Owned  Damaged  Overdue  Due too late  Available
+      Chemistry (8th)     22        2        0             0         20
+      Chemistry (9th)      0        0        0             0          0
+
+    Order 5 copies, to arrive before 2027-09-01:
+      Book             Copies
+      Chemistry (9th)       5
+
+    Hand out to continuing classes, counting the order:
+      Course     Through  Book             Copies
+      Chemistry  Spring   Chemistry (8th)      20
+      Chemistry  Spring   Chemistry (9th)       5
+
+    == Spring: 2028-01-10 to 2028-05-26 ==
+
+    Students without a book: 5 of 25
+      Course     Requires         Students  Without a book
+      Chemistry  Chemistry (8th)        25               5
+
+    Stock of the titles that are short:
+      Book             Owned  Damaged  Overdue  Due too late  Available
+      Chemistry (8th)     22        2        0             0         20
+      Chemistry (9th)      0        0        0             0          0
+
+    Nothing more to order: the earlier terms' orders cover this one.
+
+    == All terms ==
+
+    Order 5 copies in all:
+      Book             Copies
+      Chemistry (9th)       5
+
+    """
+}

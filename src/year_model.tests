@@ -10,6 +10,7 @@ pub data Year {
   stock: List<List<Size>>,
   courses: List<List<SmallCourse>>,
   classes: List<Continuing>,
+  replaced_by: List<Size?>,
 }
 
 // The copies that each course has in one term, by course and then edition.
@@ -25,7 +26,13 @@ pub fn Year.random(edit rng: Rng) -> Year {
     accepts: model.random_accepts(edit rng, edition_count),
   })
 
-  var year = Year { stock: [], courses: List.filled(term_count, rules), classes: [] }
+  var year = Year {
+    stock: [],
+    courses: List.filled(term_count, rules),
+    classes: [],
+    replaced_by: List<Size?>.filled(edition_count, none),
+  }
+
   var shelf = List.filled_by(edition_count, _ => Size(rng.below(7)))
   for _ in 0..term_count {
     year.stock.push(shelf)
@@ -207,10 +214,8 @@ pub fn Year.expect_right_order(self, shown: [Given], hand_out: [List<Int>], boug
   wanted = @required_by_short_courses(shown)
   for edition, count in order {
     if count == 0 { continue }
-    expect wanted.has(edition)
-    var fewer = copy order
-    fewer[edition] -= 1
-    poorer = @buying(List.filled(bought.size, fewer))
+    expect wanted.any(required => required == edition or @replaced_by[required] == edition)
+    poorer = @buying(List.filled(bought.size, model.exchanging_one(order, edition, @replaced_by)))
     expect not poorer.serves_all(given)
     for change in @changes(given) { expect not poorer.serves_all(changed(copy given, change)) }
   }
