@@ -23,11 +23,11 @@ pub fn Outlook.of(needs: [Need], classes: [Continuing], replaced_by: [Size?]) ->
   var ordered = copy unordered
   ordered.buy_for_everyone()
   settle_order(edit ordered)
-  while exchange.for_replacements(edit ordered, replaced_by) { settle_order(edit ordered) }
 
   // The spare copies can let classes swap editions, and so find a plan that needs no order after
   // all.
   if ordered.order().sum() == 0 { unordered = ordered }
+  order_in_print(edit ordered, replaced_by)
 
   books = unordered.allocations(needs)
   if not plan.are_kept(books, classes) { panic("a continuing student loses a copy") }
@@ -87,5 +87,16 @@ fn settle_order(edit plan: Plan) {
     plan = before
     _ = switches.settle(edit plan, may_displace: false)
     if plan == before { return }
+  }
+}
+
+// Settling an exchanged order may find a plan that the first search missed, and that needs no order
+// at all. That one is passed over, since the title is shown as short and so has to be ordered.
+fn order_in_print(edit plan: Plan, replaced_by: [Size?]) {
+  var next = copy plan
+  while exchange.for_replacements(edit next, replaced_by) {
+    settle_order(edit next)
+    if next.order().sum() == 0 { return }
+    plan = copy next
   }
 }

@@ -110,6 +110,25 @@ test "switching and spreading that go round in a circle still end within the rul
   expect_right_plans(two_terms([[7, 1, 5, 5], [7, 1, 5, 5]], courses))
 }
 
+// It takes two changes of edition to serve everyone from the stock, and the exchange makes one.
+test "a title that's shown as short stays so, and is ordered, even if an exchange would cure it" {
+  var year = two_terms(
+    [[3, 4, 3, 3], [3, 4, 3, 3]],
+    [(1, [0, 2], 5, none), (0, [1, 2, 3], 1, none), (0, [2, 3], 4, none), (2, [], 2, 3)],
+  )
+  unmarked = Outlook.of(year.needs(), year.classes, year.replaced_by)
+  year.replaced_by[2] = 0
+  expect unmarked.order == [0, 0, 1, 0]
+  expect Outlook.of(year.needs(), year.classes, year.replaced_by) == unmarked
+  expect_right_plans(year)
+}
+
+test "a continuing class takes the replacement, to leave the owned copies to a stricter course" {
+  year = two_terms([[10, 0], [10, 0]], [(0, [1], 10, none), (0, [], 0, 6)])
+  outlook = Outlook.of(year.needs(), year.classes, [1, none])
+  expect outlook.order == [0, 6] and outlook.hand_out == [[4, 6]]
+}
+
 test "two huge classes trade editions through one idle copy at once" {
   many = u32(4_000_000_000)
   courses: List<Demand> = [

@@ -215,15 +215,49 @@ pub fn Year.expect_right_order(self, shown: [Given], hand_out: [List<Int>], boug
   for edition, count in order {
     if count == 0 { continue }
     expect wanted.any(required => required == edition or @replaced_by[required] == edition)
-    poorer = @buying(List.filled(bought.size, model.exchanging_one(order, edition, @replaced_by)))
-    expect not poorer.serves_all(given)
-    for change in @changes(given) { expect not poorer.serves_all(changed(copy given, change)) }
+    var fewer = copy order
+    fewer[edition] -= 1
+    expect not @can_do_with(fewer, given)
+    if @can_do_with(model.exchanging_one(order, edition, @replaced_by), given) {
+      expect @could_order_nothing()
+    }
   }
 
   expect (order.sum() == 0) == wanted.is_empty()
   if wanted.is_empty() {
     for at, class in @classes { expect hand_out[at] == shown[class.first][class.course] }
   }
+}
+
+// The order serves everyone, if need be by giving one continuing student another edition.
+fn Year.can_do_with(self, order: List<Size>, given: [Given]) -> Bool {
+  year = @buying(List.filled(given.size, order))
+  year.serves_all(given)
+    or @changes(given).any(change => year.serves_all(changed(copy given, change)))
+}
+
+// Tries every hand-out, a student at a time. A class takes its editions in order, from `lowest` on.
+fn Year.could_order_nothing(self, lowest: Int = 0) -> Bool {
+  if any term, stock in @stock { model.unavoidable_shortage(stock, @courses[term]) > 0 } {
+    return false
+  }
+
+  at = @classes.find_where(class => class.students > 0) else return true
+  class = @classes[at]
+  for edition in lowest..@stock[0].size {
+    if not @courses[class.first][class.course].can_use(edition) { continue }
+    if @stock[class.first..class.last + 1].any(stock => stock[edition] == 0) { continue }
+    var rest = copy self
+    rest.classes[at].students -= 1
+    for term in class.first..=class.last {
+      rest.stock[term][edition] -= 1
+      rest.courses[term][class.course].students -= 1
+    }
+
+    if rest.could_order_nothing(if class.students > 1 { edition } else { 0 }) { return true }
+  }
+
+  false
 }
 
 // Every student has a book. The one-term classes' editions mean nothing, as the checks choose
