@@ -287,7 +287,11 @@ fn Page.expect_whole_order(edit self, school: RandomSchool, coming: [Int], bough
   for title, order in bought {
     for edition, copies in order {
       if copies == 0 { continue }
-      requirers = school.users(title).filter(course => course.rules.required == edition)
+      requirers = school.users(title).filter(course => {
+        course.rules.required == edition
+          or school.replaced_by[title][course.rules.required] == edition
+      })
+
       expect requirers.any(course => coming.any(term => school.in_term(course, term).students > 0))
       var fewer = copy order
       fewer[edition] -= 1

@@ -1,5 +1,8 @@
+import random
 import ./model { Few, SmallCourses }
+import ./random_school { RandomSchool }
 import ./samples
+import ./sheets { Sheet }
 
 fn forecast_on(today: Str, files: school.Files) -> Forecast {
   Forecast.of(School.read(files), Date.read(today) else panic("not a date"))
@@ -161,4 +164,32 @@ test "switching and spreading come to agree, even at one student a round" {
     has_through: true,
   )
   expect forecast_on("2027-06-15", files).shortages() == [[0, 0], [0], [0, 0, 3 * many + 1, many]]
+}
+
+fn forecast_for(written: [Sheet], today: Int) -> Forecast {
+  [books, loans, damaged, terms, courses, enrollment] = written else panic("there are six files")
+  files = school.Files { books, loans, damaged, terms, courses, enrollment }
+  Forecast.of(School.read(files), random_school.date(today))
+}
+
+fn Forecast.purchases_of(self, title: Int) -> List<List<Purchase>> {
+  @terms.map(term => term.purchases.filter(each => each.book.title == title))
+}
+
+test "marking editions changes no shortage, and no other title's order or hand-out" (seed: u64) {
+  var rng = random.new(seed)
+  plain = RandomSchool(edit rng, may_continue: each(false, true))
+  marked = plain.marked(edit rng)
+  var files = plain.files(edit rng)
+  before = forecast_for(files, plain.today)
+
+  // Only books.csv is written again, since the order in `also_accepts` can break a tie.
+  files[0] = marked.files(edit rng)[0]
+  after = forecast_for(files, plain.today)
+  expect after.terms.map(term => term.outcomes) == before.terms.map(term => term.outcomes)
+  for title, editions in marked.replaced_by {
+    if editions.any(newer => newer is not none) { continue }
+    expect after.purchases_of(title) == before.purchases_of(title)
+    expect after.hand_outs[title] == before.hand_outs[title]
+  }
 }

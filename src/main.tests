@@ -27,7 +27,8 @@ test "the example school" with scenarios {
 
 test "every line of a random school's report is right" (seed: u64) with scenarios {
   var rng = random.new(seed)
-  school = RandomSchool(edit rng, may_continue: each(false, true))
+  var school = RandomSchool(edit rng, may_continue: each(false, true))
+  if each(false, true) { school = school.marked(edit rng) }
   files = school.files(edit rng)
   scenarios.run(main, autostart: false, () => {
     for sheet in files { write_file("school/{sheet.name}", sheet.text) }

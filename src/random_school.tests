@@ -15,11 +15,13 @@ pub data Term { name: Text, starts: Int, ends: Int }
 pub data Class { first: Int, last: Int, students: Int }
 pub data Course { name: Text, title: Int, rules: SmallCourse, classes: List<Class> }
 
-// `copies[title][edition]` has every copy that the school owns.
+// `copies[title][edition]` has every copy that the school owns. `replaced_by` is by title and
+// edition too.
 pub data RandomSchool {
   today: Int,
   terms: List<Term>,
   copies: List<List<List<OneCopy>>>,
+  replaced_by: List<List<Size?>>,
   courses: List<Course>,
 }
 
@@ -73,7 +75,21 @@ pub fn RandomSchool.new(edit rng: Rng, may_continue: Bool = false) -> RandomScho
     }
   })
 
-  RandomSchool { today: rng.below(terms[terms.size / 2].starts + 2), terms, copies, courses }
+  today = rng.below(terms[terms.size / 2].starts + 2)
+  replaced_by = copies.map(editions => List<Size?>.filled(editions.size, none))
+  RandomSchool { today, terms, copies, replaced_by, courses }
+}
+
+// The same school, where most titles have replaced editions.
+pub fn RandomSchool.marked(self, edit rng: Rng) -> RandomSchool {
+  var school = copy self
+  for edit editions in school.replaced_by {
+    if rng.below(4) > 0 {
+      editions = model.random_replacements(edit rng, editions.size)
+    }
+  }
+
+  school
 }
 
 fn random_editions(edit rng: Rng, days: Int) -> List<List<OneCopy>> {
@@ -107,11 +123,14 @@ fn random_rules(edit rng: Rng, edition_count: Int) -> SmallCourse {
 // Rows are shuffled wherever their order means nothing, and names are respelled where they refer to
 // another file's.
 pub fn RandomSchool.files(self, edit rng: Rng) -> List<sheets.Sheet> {
+  has_replaced_by = @replaced_by.any(editions => editions.any(newer => newer is not none))
   var books = "", loans = List<Text>(), damaged = List<Text>()
   for edition in 0..model.edition_count {
     for title, editions in @copies {
       copies = editions.get(edition) else continue
-      books.add("\"{title_names[title]}\",{edition_names[edition]},{copies.size}\n")
+      books.add("\"{title_names[title]}\",{edition_names[edition]},{copies.size}")
+      newer = @replaced_by[title][edition].map(at => respelled(edit rng, edition_names[at])) else ""
+      books.add(if has_replaced_by { ",{newer}\n" } else { "\n" })
       first_number = rng.below(number_count)
       for at, each in copies {
         book = book_cells(edit rng, title, edition)
@@ -153,6 +172,7 @@ pub fn RandomSchool.files(self, edit rng: Rng) -> List<sheets.Sheet> {
     shuffled(edit rng, damaged, "\n"),
     shuffled(edit rng, terms, "\n"),
     has_through,
+    has_replaced_by,
   )
   [files.books, files.loans, files.damaged, files.terms, files.courses, files.enrollment]
 }
@@ -198,12 +218,7 @@ pub fn RandomSchool.in_term(self, course: Course, term: Int) -> SmallCourse {
 }
 
 pub fn RandomSchool.year(self, title: Int) -> Year {
-  var year = Year {
-    stock: [],
-    courses: [],
-    classes: [],
-    replaced_by: List<Size?>.filled(@copies[title].size, none),
-  }
+  var year = Year { stock: [], courses: [], classes: [], replaced_by: @replaced_by[title] }
 
   start = @first_coming()
   for term in start..@terms.size {
@@ -235,6 +250,6 @@ test "a stock row has one reason for each copy that doesn't count" {
     OneCopy { is_damaged: false, due: 2 },
   ]
   terms: List<Term> = [Term { name: "Fall", starts: 2, ends: 2 }]
-  expect RandomSchool { today: 1, terms, copies: [[copies]], courses: [] }.stock_row(0, 0, 0)
-    == [4, 1, 1, 1, 1]
+  school = RandomSchool { today: 1, terms, copies: [[copies]], replaced_by: [[none]], courses: [] }
+  expect school.stock_row(0, 0, 0) == [4, 1, 1, 1, 1]
 }

@@ -52,3 +52,12 @@ grep -qxF 'Students without a book: 200,000 of 600,000' ../out
 grep -qxF 'Students without a book: 60,000 of 640,000' ../out
 grep -qxF 'Order 200,000 copies in all:' ../out
 [ "$(grep -c '^Hand out to continuing classes' ../out)" = 4 ]
+
+# The same again, where e1 replaces e0. The strict courses make do with the e0 copies that are owned.
+awk -F, -v OFS=, '{ print $0, (NR == 1 ? "replaced_by" : $2 == "e0" ? "e1" : "") }' books.csv > ../marked.csv
+mv ../marked.csv books.csv
+"$PROGRAM" . --today 2030-01-01 > ../out
+
+grep -qxF 'Students without a book: 200,000 of 600,000' ../out
+grep -qxF 'Order 200,000 copies in all:' ../out
+[ "$(sed -n '/^== All terms/,$p' ../out | grep -cF '(e0)')" = 0 ]

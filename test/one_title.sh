@@ -26,3 +26,10 @@ awk 'BEGIN {
 grep -qxF 'Students without a book: 0 of 2,000,000,000' ../out
 grep -qxF 'Students without a book: 500,000,000 of 4,000,000,000' ../out
 grep -qxF 'Order 500,000,000 copies in all:' ../out
+
+# If the 1st edition replaces the 2nd, the flexible classes leave all of the 2nd to the strict ones.
+printf 'title,edition,copies,replaced_by\nArt,1st,1500000000,\nArt,2nd,2000000000,1st\n' > books.csv
+"$PROGRAM" . --today 2030-01-01 > ../out
+
+grep -qxF 'Order 500,000,000 copies in all:' ../out
+[ "$(tail -n 1 ../out)" = '  Art (1st)  500,000,000' ]
