@@ -1,6 +1,6 @@
 // Decides how many copies of one title to order, and for which term. A copy that's bought for one
 // term serves the later ones too.
-part replacements, proofs/cover
+part replacements, proofs/cover, proofs/plenty
 
 import ./allocation { Allocation, Demand }
 import ./sharing
@@ -57,7 +57,9 @@ pub spec fn is_schedule(bought: [List<Size>], terms: [Need], edition_count: Int)
 // So the last is the whole order, and each term's delivery is the difference between two.
 pub fn schedule(terms: [Need], replaced_by: [Size?]) -> List<List<Size>> {
   require every term in terms { term.stock.size == replaced_by.size }
+  require names_editions_in_print(replaced_by)
   claim is_schedule(result, terms, replaced_by.size)
+  claim has_none_to_exchange(result[terms.size], replaced_by, terms)
 
   bought = trim_and_schedule(fill_every_gap(terms, replaced_by.size), terms)
   order = bought[terms.size]
@@ -68,7 +70,7 @@ pub fn schedule(terms: [Need], replaced_by: [Size?]) -> List<List<Size>> {
 // The same, but it only buys copies that are in `order`, which has to be enough.
 pub fn schedule_within(order: [Size], terms: [Need], edition_count: Size) -> List<List<Size>> {
   require order.size == edition_count, every term in terms { term.stock.size == edition_count }
-  claim is_schedule(result, terms, edition_count)
+  claim is_schedule(result, terms, edition_count) and is_within(result[terms.size], order)
 
   if worst_shortage(terms, order) > 0 { panic("the order isn't enough") }
   trim_and_schedule(order, terms)
@@ -76,7 +78,7 @@ pub fn schedule_within(order: [Size], terms: [Need], edition_count: Size) -> Lis
 
 fn trim_and_schedule(order: [Size], terms: [Need]) -> List<List<Size>> {
   proved require every term in terms { covers(order, term) }
-  claim is_schedule(result, terms, order.size)
+  claim is_schedule(result, terms, order.size) and is_within(result[terms.size], order)
 
   nothing = List.filled(order.size, Size(0))
   whole_order = trimmed(copy order, nothing, terms)

@@ -2,10 +2,41 @@
 // edition's replacement, if it has one.
 part of orders
 
+// No number of an edition's replacement would let a copy of that edition be left off the order.
+pub spec fn has_none_to_exchange(order: [Int], replaced_by: [Size?], terms: [Need]) -> Bool {
+  every other: List<Size> {
+    every edition, copies in order {
+      if replaced_by.get(edition) is some(some(newer))
+          and is_within_but_for(newer, other, order)
+          and every term in terms { is_enough(other, term) } {
+        other[edition] == copies
+      }
+    }
+  }
+}
+
+pub spec fn is_within_but_for(free: Int, smaller: [Int], larger: [Int]) -> Bool {
+  smaller.size == larger.size
+    and every edition, copies in smaller { edition == free or copies <= larger[edition] }
+}
+
+// Each replacement is one of the editions, and isn't replaced itself.
+pub fn names_editions_in_print(replaced_by: [Size?]) -> Bool {
+  replaced_by.all(replacement => {
+    if replacement is some(newer) {
+      newer < replaced_by.size and replaced_by[newer] is none
+    } else {
+      true
+    }
+  })
+}
+
 // Keeps only the replaced copies that some student would lack, however many of the replacements
 // were bought. The result is enough, but may have copies to spare.
 pub fn in_print(order: [Size], replaced_by: [Size?], terms: [Need]) -> List<Size> {
   require every term in terms { term.stock.size == order.size }
+  require replaced_by.size == order.size, names_editions_in_print(replaced_by)
+  claim has_none_to_exchange(result, replaced_by, terms)
 
   plenty = with_plenty(order, replacements_for(order, replaced_by), terms)
   if worst_shortage(terms, plenty) > 0 { panic("the order isn't enough") }
@@ -14,6 +45,7 @@ pub fn in_print(order: [Size], replaced_by: [Size?], terms: [Need]) -> List<Size
   })
 
   kept = trimmed(plenty, none_replaced, terms)
+  proof least_has_none_to_exchange(kept, none_replaced, replaced_by, terms)
 
   // Each copy that was left off becomes one of its own replacement, before any other is bought.
   exchanged: List<Size> = List.filled_by(order.size, edition => {
@@ -25,6 +57,12 @@ pub fn in_print(order: [Size], replaced_by: [Size?], terms: [Need]) -> List<Size
 
 // The editions that replace those in the order.
 pub fn replacements_for(order: [Size], replaced_by: [Size?]) -> List<Size> {
+  claim every edition, copies in order {
+    if copies > 0 and replaced_by.get(edition) is some(some(newer)) { result.has(newer) }
+  }
+
+  claim every newer in result { replaced_by.has(some(newer)) }
+
   var editions = List<Size>()
   for edition, copies in order {
     if copies > 0 and replaced_by[edition] is some(newer) { editions.push_unique(newer) }
@@ -35,7 +73,14 @@ pub fn replacements_for(order: [Size], replaced_by: [Size?]) -> List<Size> {
 
 // Adds a copy of each of these editions for every student.
 pub fn with_plenty(order: [Size], editions: [Size], terms: [Need]) -> List<Size> {
-  claim result.size == order.size
+  claim is_within(order, result)
+  claim every edition, copies in result {
+    if editions.has(edition) {
+      every term in terms { is_plenty(copies, term) }
+    } else {
+      copies == order[edition]
+    }
+  }
 
   students = terms.sum(term => term.demands.sum(demand => Int(demand.students)))
   List.filled_by(order.size, edition => {
