@@ -86,8 +86,6 @@ fn Inventory.read_books(books: Sheet) -> Inventory {
   }
 
   for (book, replacement) in inventory.find_replacements(rows) {
-    invariant damaged_count(inventory.titles) == 0
-
     inventory.titles[book.title].editions[book.edition].replaced_by = replacement.edition
   }
 

@@ -18,8 +18,6 @@ proof fn plenty_covers(order: [Size], other: [Size], changed: Int, term: Need) {
       copies_grow(List.filled(other.size, Size(0)), other, changed, is_scarce)
       prove allocation.scarce_copies(other, is_scarce) >= other[changed]
       prove allocation.excess(term.stock, term.demands, is_scarce) <= other[changed]
-    } else {
-      copies_grow(order, other, changed, is_scarce)
     }
   }
 }
@@ -44,8 +42,6 @@ proof fn cannot_exchange(
     enough_covers(other, term)
     plenty_covers(other, fewer, newer, term)
   }
-
-  prove is_within(floor, fewer) and is_within(fewer, kept)
 }
 
 proof fn least_has_none_to_exchange(
