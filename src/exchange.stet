@@ -60,10 +60,9 @@ fn make_room(edit plan: Plan, term: Size, edition: Size, offered: [Size], supply
   })
 
   if movable.is_empty() { return }
-  need = now.pinned_need()
   var freed = copy supply
   freed[edition] += movable.sum(class => now.given[class.course][edition])
-  var wanted = orders.shortage(need, supply) - orders.shortage(need, freed)
+  var wanted = orders.extra_served(now.pinned_need(), supply, freed)
   for class in movable.sorted_by(class => -class.first) {
     copies = min(wanted, now.given[class.course][edition])
     takes = first_permitted(now.demands[class.course], offered) else panic("the class is movable")

@@ -170,8 +170,8 @@ fn worst_shortage(terms: [Need], order: [Size]) -> Int {
   worst
 }
 
-pub fn shortage(term: Need, order: [Size]) -> Int {
-  require term.stock.size == order.size
+fn shortage(term: Need, order: [Size]) -> Int {
+  proved require term.stock.size == order.size
   claim gaps_are_at_most(order, term, result) and has_gap(order, term, result)
   claim result >= 0 and if result == 0 { is_enough(order, term) }
 

@@ -88,6 +88,13 @@ pub fn with_plenty(order: [Size], editions: [Size], terms: [Need]) -> List<Size>
   })
 }
 
+// How many more of a term's students the `larger` order serves.
+pub fn extra_served(term: Need, order: [Size], larger: [Size]) -> Int {
+  require order.size == term.stock.size, larger.size == term.stock.size
+
+  shortage(term, order) - shortage(term, larger)
+}
+
 fn left_off_for(replacement: Size, order: [Size], kept: [Size], replaced_by: [Size?]) -> Int {
   var copies = 0
   for edition, newer in replaced_by {
