@@ -2,15 +2,16 @@
 // the rules allow several answers, as for substitutes and the order, it checks the one that's
 // there.
 import ./model
-import ./random_school { RandomSchool, book_name, date }
+import ./random_school { Course, RandomSchool, book_name, date }
 import ./year_model { Given }
 
-// The lines that are still to be read, without the blank ones. `shown` and `handed` have the copies
-// of each edition that the tables so far gave to a course, by its name and the term.
+// The lines that are still to be read, without the blank ones. The maps have the copies of each
+// edition that the tables so far gave to a course, by its name and the term.
 type Page {
   lines: Deque<Text>,
   shown: Map<(Text, Int), List<Int>> = Map(),
   handed: Map<(Text, Int), List<Int>> = Map(),
+  handed_for_term: Map<(Text, Int), List<Int>> = Map(),
 }
 
 fn Page.expect_line(edit self, text: Str) { expect @lines.pop_front() == text }
@@ -102,7 +103,71 @@ pub fn expect_right_report(school: RandomSchool, report: Str) {
 
   page.expect_whole_order(school, coming, bought)
   expect page.lines.size == 0
-  for title, by_term in arrived { page.expect_right_year(school, title, coming, by_term) }
+  for title, by_term in arrived {
+    page.expect_right_year(school, title, coming, by_term)
+    for at, term in coming {
+      page.expect_all_served(school, title, term, by_term[at], is_ordered: bought[title].sum() > 0)
+    }
+  }
+}
+
+// Hands out a term's books just as the report says. Every student gets a permitted one, no copy
+// serves two, and the one-term classes have as few substitutes as they could.
+fn Page.expect_all_served(
+  self,
+  school: RandomSchool,
+  title: Int,
+  term: Int,
+  arrived: [Size],
+  is_ordered: Bool,
+) {
+  stock = school.stock(title, term)
+  var shelf = List.filled_by(stock.size, edition => stock[edition] + arrived[edition])
+  var for_one_term = copy shelf, one_term = List<model.SmallCourse>(), substitutes = 0
+  for course in school.users(title) {
+    class = school.in_term(course, term)
+    kept = @kept_by(course, term)
+    copies = kept else @one_term_books(course.name, class, term)
+    expect copies.sum() == class.students
+    for edition, count in copies {
+      expect count == 0 or class.can_use(edition)
+      shelf[edition] -= count
+      if kept is not none { for_one_term[edition] -= count }
+    }
+
+    if kept is none {
+      one_term.push(class)
+      substitutes += class.students - copies[class.required]
+    }
+  }
+
+  expect shelf.all(left => left >= 0)
+  expect substitutes == model.fewest_substitutes(
+    for_one_term.map(count => Size(count)),
+    one_term,
+    one_term.map(class => Int(class.students)),
+  )
+
+  for course in school.users(title) {
+    class = school.in_term(course, term)
+    has_choice = class.demand().also_accepts.size > 0 and @kept_by(course, term) is none
+    expect @handed_for_term.has((course.name, term))
+      == (is_ordered and has_choice and class.students > 0)
+  }
+}
+
+// The copies that a course's continuing class was handed, if it has one in this term.
+fn Page.kept_by(self, course: Course, term: Int) -> List<Int>? {
+  class = try course.classes.first_where(each => each.first <= term <= each.last)
+  @handed.get((course.name, class.first))
+}
+
+// A class that's in no hand-out gets the substitutes that are shown, and its own edition otherwise.
+fn Page.one_term_books(self, course: Text, class: model.SmallCourse, term: Int) -> List<Int> {
+  if @handed_for_term.get((course, term)) is some(copies) { return copies }
+  var copies = copies_of(@shown, course, term)
+  copies[class.required] += class.students - copies.sum()
+  copies
 }
 
 fn Page.expect_right_year(
@@ -241,6 +306,7 @@ fn Page.expect_delivery(
   advice = @lines.pop_front()
   deliveries = @read_order(school)
   @expect_hand_out(school, term)
+  @expect_one_term_hand_out(school, term)
 
   lacking = List.filled_by(bought.size, title => @short_with(school, title, term, bought[title]))
   expect advice
@@ -278,6 +344,21 @@ fn Page.expect_hand_out(edit self, school: RandomSchool, term: Int) {
   expect rows == []
 }
 
+fn Page.expect_one_term_hand_out(edit self, school: RandomSchool, term: Int) {
+  has_heading = @has_line("Hand out to one-term classes, counting the order:")
+  var rows = @read_table("Course|Book|Copies")
+  expect has_heading == (rows.size > 0)
+  for course in school.courses {
+    copies = List.filled_by(
+      school.copies[course.title].size,
+      edition => take_copies(edit rows, "{course.name}|{book_name(course.title, edition)}"),
+    )
+    if copies.sum() > 0 { @handed_for_term[(course.name, term)] = copies }
+  }
+
+  expect rows == []
+}
+
 fn Page.expect_whole_order(edit self, school: RandomSchool, coming: [Int], bought: [List<Int>]) {
   total = bought.sum(order => order.sum())
   @expect_line("== All terms ==")
@@ -304,8 +385,7 @@ fn Page.expect_whole_order(edit self, school: RandomSchool, coming: [Int], bough
 fn Page.short_with(self, school: RandomSchool, title: Int, term: Int, bought: [Int]) -> Int {
   var courses = List<model.SmallCourse>()
   for course in school.users(title) {
-    class = course.classes.first_where(each => each.first <= term <= each.last) else continue
-    if @handed.get((course.name, class.first)) is some(copies) {
+    if @kept_by(course, term) is some(copies) {
       for required, students in copies {
         courses.push(model.SmallCourse { students, required, accepts: [false; 4] })
       }
