@@ -10,9 +10,9 @@
 2. A copy counts toward a term only if it's undamaged, and is on the shelf or due back before the term starts.
 3. No copy serves two students at once.
 4. In each term, the copies that aren't already kept serve as many students as possible. So in a term, a flexible course is never handed a stricter course's only copies while others that it accepts sit idle.
-5. A clerk who places the order and follows the hand-out has a permitted book for every student in every term, and no copy could then be left off.
+5. A clerk who places the order and hands out the books as the report says has a permitted book for every student in every term, and no copy could then be left off.
 6. A mistake in the files stops the forecast and says where it is. It's never guessed at.
-7. A one-term class gives up its required edition only when it has to. No other way to give each one as many books, from what the continuing classes leave, has fewer students on a substitute.
+7. A one-term class gives up its required edition only when it has to. No other way to give each one as many books, from what the continuing classes leave, has fewer students on a substitute, whether in the forecast or in the hand-out.
 8. In files that are accepted, each row of damaged.csv counts as exactly one damaged copy.
 9. Adding or dropping zeros at the front of an all-digit copy number never changes the report, or whether the files are accepted.
 10. A continuing student keeps the same copy until the class ends, and nobody else has it meanwhile.
@@ -50,5 +50,6 @@
 - A short term with no order of its own reads "Nothing more to order: the earlier terms' orders cover this one." if any edition of one of its short titles was ordered earlier, and otherwise "Nothing to order yet: following the hand-out covers this term."
 - In the stock table a copy has one reason for not counting: damaged comes first, then overdue, then due too late.
 - Substitutes are counted over the whole title, so one course may give up its edition if two others then keep theirs. Among equally good ways, they aren't spread evenly over the courses.
+- Both hand-outs' rows follow courses.csv and then books.csv. None has 0 copies, and a hand-out with no rows has no heading.
 - A student who lacks books in two courses counts twice.
 - Only the first mistake in the files is reported.

@@ -11,14 +11,18 @@ import ./orders { Need }
 import ./school { School }
 import ./sharing
 
-// What a course gets if nothing is ordered. `course` is its position in `School.courses`, and
-// `given` has the copies of each edition of its title.
+// What a course gets in a term. `course` is its position in `School.courses`, and `given` has the
+// copies of each edition of its title.
 pub data Outcome { course: Size, students: Int, without_book: Int, given: List<Int> }
 
 pub data Purchase { book: BookId, copies: Int }
 
-// `purchases` are on top of the earlier terms'.
-pub data TermForecast { term: Term, outcomes: List<Outcome>, purchases: List<Purchase> }
+pub data TermForecast {
+  term: Term,
+  outcomes: List<Outcome>,    // if nothing is ordered
+  purchases: List<Purchase>,  // on top of the earlier terms'
+  with_order: List<Outcome>,  // of the one-term classes whose titles are on the whole order
+}
 
 pub data Forecast {
   today: Date,
@@ -70,6 +74,7 @@ pub fn Forecast.of(school: School, today: Date) -> Forecast {
     term: terms[first + at],
     outcomes: outcomes_in(plans, at),
     purchases: purchases_between(plans, at, at + 1),
+    with_order: outcomes_with_order(plans, at),
   })
 
   whole_order = purchases_between(plans, 0, coming.size)
@@ -307,16 +312,41 @@ fn demand(course: school.Course, term: Size) -> Demand {
 fn outcomes_in(plans: [TitlePlan], term: Size) -> List<Outcome> {
   var outcomes = List<Outcome>()
   for plan in plans {
-    books = plan.unordered[term]
-    for row, course in plan.courses {
-      students = books.demands[row].students
-      if students == 0 { continue }
-      without_book = books.without_book(row)
-      outcomes.push(Outcome { course, students, without_book, given: books.given[row] })
-    }
+    outcomes.append(outcomes_of(plan.courses, plan.unordered[term]))
   }
 
   outcomes.sort_by(outcome => outcome.course)
+  outcomes
+}
+
+fn outcomes_with_order(plans: [TitlePlan], term: Size) -> List<Outcome> {
+  proved require every plan in plans {
+    term < plan.needs.size
+      and plan.bought.size == plan.needs.size + 1
+      and orders.is_enough(plan.bought[term + 1], plan.needs[term])
+  }
+
+  var outcomes = List<Outcome>()
+  for plan in plans {
+    if plan.bought[plan.needs.size].sum() == 0 { continue }
+    books = orders.share_out_with(plan.bought[term + 1], plan.needs[term])
+    outcomes.append(outcomes_of(plan.courses, books))
+  }
+
+  outcomes.sort_by(outcome => outcome.course)
+  outcomes
+}
+
+// `books` begins with a row for each of the courses.
+fn outcomes_of(courses: [Size], books: Allocation) -> List<Outcome> {
+  var outcomes = List<Outcome>()
+  for row, course in courses {
+    students = books.demands[row].students
+    if students == 0 { continue }
+    without_book = books.without_book(row)
+    outcomes.push(Outcome { course, students, without_book, given: books.given[row] })
+  }
+
   outcomes
 }
 

@@ -236,6 +236,9 @@ test "an edition's leading zeros still count" with scenarios {
     expect result.stdout.contains(
       "Biology (05)     10        1        0             0          9\n"
     )
+    expect result.stdout.contains(
+      "Biology  Biology (5)       20\n  Biology  Biology (05)       9\n"
+    )
     expect result.stdout.contains("Order 1 copy in all:\n")
   })
 }

@@ -10,13 +10,15 @@ pub data Need { stock: List<Size>, demands: List<Demand> }
 
 // With these copies of each edition on top of its stock, the term can give every student a book.
 pub spec fn is_enough(bought: [Int], term: Need) -> Bool {
-  any books: Allocation {
-    books.demands == term.demands
-      and books.stock.size == term.stock.size
-      and bought.size == term.stock.size
-      and (every edition, copies in books.stock { copies == term.stock[edition] + bought[edition] })
-      and allocation.shortage_of(books) == 0
-  }
+  any books: Allocation { serves_all(books, bought, term) }
+}
+
+pub spec fn serves_all(books: Allocation, bought: [Int], term: Need) -> Bool {
+  books.demands == term.demands
+    and books.stock.size == term.stock.size
+    and bought.size == term.stock.size
+    and (every edition, copies in books.stock { copies == term.stock[edition] + bought[edition] })
+    and allocation.shortage_of(books) == 0
 }
 
 // Whichever copies are left off the order, some student in some term goes without.
@@ -74,6 +76,14 @@ pub fn schedule_within(order: [Size], terms: [Need], edition_count: Size) -> Lis
 
   if worst_shortage(terms, order) > 0 { panic("the order isn't enough") }
   trim_and_schedule(order, terms)
+}
+
+// Shares out a term's stock and the copies that have been bought by then.
+pub fn share_out_with(bought: [Size], term: Need) -> Allocation {
+  proved require is_enough(bought, term)
+  claim serves_all(result, bought, term) and allocation.has_fewest_substitutes(result)
+
+  sharing.share_out(stock_with(term, bought), term.demands)
 }
 
 fn trim_and_schedule(order: [Size], terms: [Need]) -> List<List<Size>> {

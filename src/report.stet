@@ -2,10 +2,10 @@
 import printf
 import time { Date }
 import unicode { Align }
-import ./forecast { Forecast, Purchase, TermForecast }
+import ./forecast { Forecast, Outcome, Purchase, TermForecast }
 import ./hand_out { HandOut }
 import ./inventory { BookId }
-import ./school { School }
+import ./school { Course, School }
 
 pub fn render(school: School, forecast: Forecast) -> Text {
   var sections = introduction(school, forecast)
@@ -20,6 +20,9 @@ pub fn render(school: School, forecast: Forecast) -> Text {
         "Hand out to continuing classes, counting the order:",
         hand_out_table(school, starting),
       )
+    )
+    sections.push(
+      titled("Hand out to one-term classes, counting the order:", one_term_hand_out(school, term))
     )
   }
 
@@ -124,11 +127,20 @@ fn short_stock(school: School, forecast: TermForecast, today: Date) -> Text {
 }
 
 fn substitutes(school: School, forecast: TermForecast) -> Text {
+  books_given(school, forecast.outcomes, (course, edition) => edition != course.requires.edition)
+}
+
+fn one_term_hand_out(school: School, forecast: TermForecast) -> Text {
+  books_given(school, forecast.with_order, (course, _) => not course.also_accepts.is_empty())
+}
+
+// `is_listed` is asked about a course and one of its editions.
+fn books_given(school: School, outcomes: [Outcome], is_listed: fn(Course, Size) -> Bool) -> Text {
   var rows = List<List<Text>>()
-  for outcome in forecast.outcomes {
+  for outcome in outcomes {
     course = school.courses[outcome.course]
     for edition, copies in outcome.given {
-      if copies == 0 or edition == course.requires.edition { continue }
+      if copies == 0 or not is_listed(course, edition) { continue }
       book = BookId { title: course.requires.title, edition }
       rows.push(numbered_row([course.name, book_name(school, book)], [copies]))
     }

@@ -37,6 +37,11 @@ test "a report has each term's shortage, its causes and its order" {
       Book       Copies
       Art (2nd)       5
 
+    Hand out to one-term classes, counting the order:
+      Course   Book       Copies
+      Drawing  Art (1st)       3
+      Drawing  Art (2nd)       3
+
     == Spring: 2028-01-10 to 2028-05-26 ==
 
     Students without a book: 3 of 9
@@ -470,6 +475,11 @@ test "the replacement is ordered, though no course requires it" {
       Book             Copies
       Chemistry (9th)      19
 
+    Hand out to one-term classes, counting the order:
+      Course     Book             Copies
+      Chemistry  Chemistry (8th)      77
+      Chemistry  Chemistry (9th)      19
+
     == Spring: 2028-01-10 to 2028-05-26 ==
 
     Students without a book: 23 of 100
@@ -484,6 +494,11 @@ test "the replacement is ordered, though no course requires it" {
     Order 4 copies, to arrive before 2028-01-10:
       Book             Copies
       Chemistry (9th)       4
+
+    Hand out to one-term classes, counting the order:
+      Course     Book             Copies
+      Chemistry  Chemistry (8th)      77
+      Chemistry  Chemistry (9th)      23
 
     == All terms ==
 
@@ -525,6 +540,11 @@ test "a replacement that is also short itself has one row in the order" {
       Book           Copies
       Algebra (3rd)       9
       Physics (1st)       2
+
+    Hand out to one-term classes, counting the order:
+      Course     Book           Copies
+      Algebra I  Algebra (2nd)      20
+      Algebra I  Algebra (3rd)       5
 
     == All terms ==
 
@@ -569,6 +589,13 @@ test "two editions with the same replacement make one row in the order" {
     Order 8 copies, to arrive before 2027-09-01:
       Book           Copies
       Algebra (3rd)       8
+
+    Hand out to one-term classes, counting the order:
+      Course          Book           Copies
+      Algebra I       Algebra (3rd)       5
+      Algebra I       Algebra (1st)      10
+      Algebra Review  Algebra (3rd)       5
+      Algebra Review  Algebra (2nd)      10
 
     == All terms ==
 
