@@ -785,3 +785,55 @@ test "their hand-out has only the titles that are ordered, even if that's for a 
 
     """
 }
+
+test "the report names the courses that keep an out-of-print edition on the order" {
+  files = samples.files(
+    books: "Chem,8th,77,9th\nChem,9th,0,",
+    courses: "Chemistry,Chem,8th,\nHonors,Chem,8th,9th\nEvening,Chem,8th,\nApplied,Chem,8th,",
+    enrollment: "Fall,Chemistry,96\nFall,Honors,20\nSpring,Applied,12\nSpring,Chemistry,60",
+    has_replaced_by: true,
+  )
+  expect report_on("2027-06-15", files) == """
+    Textbook forecast as of 2027-06-15
+    Shortages are what would happen if nothing were ordered.
+    Evening has no students in any coming term.
+
+    == Fall: 2027-09-01 to 2027-12-17 ==
+
+    Students without a book: 39 of 116
+      Course     Requires    Students  Without a book
+      Chemistry  Chem (8th)        96              33
+      Honors     Chem (8th)        20               6
+
+    Stock of the titles that are short:
+      Book        Owned  Damaged  Overdue  Due too late  Available
+      Chem (8th)     77        0        0             0         77
+      Chem (9th)      0        0        0             0          0
+
+    Order 39 copies, to arrive before 2027-09-01:
+      Book        Copies
+      Chem (8th)      19
+      Chem (9th)      20
+
+    Hand out to one-term classes, counting the order:
+      Course  Book        Copies
+      Honors  Chem (9th)      20
+
+    == Spring: 2028-01-10 to 2028-05-26 ==
+
+    Students without a book: 0 of 72
+
+    Nothing to order.
+
+    == All terms ==
+
+    Order 39 copies in all:
+      Book        Copies
+      Chem (8th)      19
+      Chem (9th)      20
+
+    Chem (8th) is out of print, but Chemistry doesn't accept Chem (9th).
+    Chem (8th) is out of print, but Applied doesn't accept Chem (9th).
+
+    """
+}
