@@ -102,6 +102,8 @@ pub fn expect_right_report(school: RandomSchool, report: Str) {
   }
 
   page.expect_whole_order(school, coming, bought)
+  page.expect_out_of_print(school, coming, bought)
+  expect not report.ends_with("\n\n")
   expect page.lines.size == 0
   for title, by_term in arrived {
     page.expect_right_year(school, title, coming, by_term)
@@ -377,6 +379,24 @@ fn Page.expect_whole_order(edit self, school: RandomSchool, coming: [Int], bough
       var fewer = copy order
       fewer[edition] -= 1
       expect coming.any(term => @short_with(school, title, term, fewer) > 0)
+    }
+  }
+}
+
+fn Page.expect_out_of_print(edit self, school: RandomSchool, coming: [Int], bought: [List<Int>]) {
+  for title, order in bought {
+    for edition, copies in order {
+      newer = school.replaced_by[title][edition] else continue
+      for course in school.users(title) {
+        has_students = coming.any(term => school.in_term(course, term).students > 0)
+        is_in_the_way = course.rules.can_use(edition) and not course.rules.can_use(newer)
+        if copies > 0 and has_students and is_in_the_way {
+          @expect_line(
+            "{book_name(title, edition)} is out of print, "
+              + "but {course.name} doesn't accept {book_name(title, newer)}."
+          )
+        }
+      }
     }
   }
 }
