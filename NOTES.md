@@ -1,9 +1,7 @@
 # Notes
 
 ## Open questions
-- What should be ordered for a course that doesn't permit the replacement? The ticket says to buy the replacement, but that would break rule 1 or rule 5. So the replaced edition is still ordered, for just the students who would otherwise have no book, and the report has no line that says why. Adding the replacement to the course's `also_accepts` ends that.
-- Should a larger order be placed to avoid a replaced edition? If the same ordered copies serve a course that permits the replacement in one term, and one that requires a third edition and doesn't in another, they're still ordered. Buying both the replacement and the third edition would take up to twice as many.
-- May marking an edition change the tables, if it shows that nothing need be ordered? Rarely, moving continuing students to the replacement leads to a hand-out that needs no order at all, which the forecast's search had missed. The ticket keeps the tables, rule 12 then calls for an order, and rule 11 bars the exchanged one. So that exchange isn't made, and the replaced edition stays on the order.
+None.
 
 ## Rules that must always hold
 1. A student gets a different edition only if the course explicitly permits it.
@@ -22,7 +20,7 @@
     - lets a copy be left off the order.
 12. A title is ordered exactly when some term shows it short. If it isn't, its hand-out agrees with the substitutes shown.
 13. A title with no continuing class is forecast term by term, just as if enrollment.csv had no `through` column.
-14. Where the order would buy a replaced edition, it buys the replacement instead, as far as rules 1, 5, 11 and 12 allow. No ordered copy could be exchanged for its replacement, even by giving one continuing student another permitted edition, except as in the last open question.
+14. Where the order would buy a replaced edition, it buys the replacement instead, as far as rules 1, 5, 11 and 12 allow. No ordered copy could be exchanged for its replacement, even by giving one continuing student another permitted edition, unless that leads to a hand-out that needs no order at all.
 15. A title with no replaced edition has the same shortages, order and hand-out as if books.csv had no `replaced_by` column.
 16. Marking an edition as replaced never takes a copy out of the stock, or changes the tables of what happens if nothing is ordered.
 
@@ -45,6 +43,9 @@
 - It's an error if no term is left to forecast, so that an old file can't read as "nothing to order".
 - The order names only editions that short courses require, and their replacements, even where buying one that's only accepted would take fewer copies.
 - A course that permits a replacement gives up the copies that the school owns, where that saves ordering a replaced edition for a course that doesn't.
+- A larger order isn't placed to avoid a replaced edition. If the same ordered copies serve a course that permits the replacement in one term, and one that requires a third edition and doesn't in another, they're still ordered.
+- An exchange that would leave a short title with no order is skipped, and the replaced edition stays on the order. Rarely, the hand-out after an exchange needs no order at all, which the forecast's search had missed. Rule 16 keeps the tables, rule 12 then calls for an order, and rule 11 bars the exchanged one.
+- The lines on out-of-print editions follow the whole order's rows, and then courses.csv. A course that only accepts the edition gets one too.
 - An edition that names itself in `replaced_by` "is itself replaced". That column's mistakes are looked for after the rest of books.csv's, and name the book as the row writes it.
 - To spare a continuing class that starts later, a class takes a substitute only if nobody loses a book in that term.
 - A short term with no order of its own reads "Nothing more to order: the earlier terms' orders cover this one." if any edition of one of its short titles was ordered earlier, and otherwise "Nothing to order yet: following the hand-out covers this term."

@@ -27,6 +27,7 @@ pub fn render(school: School, forecast: Forecast) -> Text {
   }
 
   sections.append(whole_order(school, forecast.whole_order))
+  sections.push(out_of_print(school, forecast))
   sections.filter(section => not section.is_empty()).join("\n")
 }
 
@@ -37,7 +38,7 @@ fn introduction(school: School, forecast: Forecast) -> List<Text> {
     text += line("{term.name} is left out, as it has already begun.")
   }
 
-  running = Set.of(forecast.terms.flat_map(term => term.outcomes.map(outcome => outcome.course)))
+  running = courses_with_students(forecast)
   first_coming = forecast.begun.size
   for at, course in school.courses {
     if course.class_in(first_coming) is some(class) and class.first < first_coming {
@@ -49,6 +50,10 @@ fn introduction(school: School, forecast: Forecast) -> List<Text> {
   }
 
   [text]
+}
+
+fn courses_with_students(forecast: Forecast) -> Set<Size> {
+  Set.of(forecast.terms.flat_map(term => term.outcomes.map(outcome => outcome.course)))
 }
 
 // `ordered_titles` has those that are ordered under an earlier term.
@@ -164,6 +169,25 @@ fn whole_order(school: School, purchases: [Purchase]) -> List<Text> {
   total = purchases.sum(purchase => purchase.copies)
   advice = if total == 0 { "Nothing to order." } else { "Order {count_copies(total)} in all:" }
   [line("== All terms =="), line(advice) + purchase_table(school, purchases)]
+}
+
+// Names the courses that permit a replaced edition on the order, but not its replacement.
+fn out_of_print(school: School, forecast: Forecast) -> Text {
+  running = courses_with_students(forecast)
+  var text = ""
+  for Purchase { book, .. } in forecast.whole_order {
+    edition = school.inventory.titles[book.title].editions[book.edition].replaced_by else continue
+    replacement = BookId { ..book, edition }
+    for at, course in school.courses {
+      if not course.permits(book) or course.permits(replacement) or not running.has(at) { continue }
+      text += line(
+        "{book_name(school, book)} is out of print, "
+          + "but {course.name} doesn't accept {book_name(school, replacement)}."
+      )
+    }
+  }
+
+  text
 }
 
 fn purchase_table(school: School, purchases: [Purchase]) -> Text {

@@ -36,6 +36,10 @@ pub data Course {
   classes: List<Class> = [],
 }
 
+pub fn Course.permits(self, book: BookId) -> Bool {
+  book == @requires or (book.title == @requires.title and @also_accepts.has(book.edition))
+}
+
 pub fn Course.class_in(self, term: Int) -> Class? {
   @classes.first_where(class => class.runs_in(term))
 }
