@@ -837,3 +837,61 @@ test "the report names the courses that keep an out-of-print edition on the orde
 
     """
 }
+
+// Leaves out the tables of what happens if nothing is ordered.
+fn advice_on(files: school.Files) -> Text {
+  left_out = ["Textbook forecast", "Students", "Stock", "Courses"]
+  sections = report_on("2027-06-15", files).split_text("\n\n")
+  sections.filter(section => not left_out.any(start => section.starts_with(start))).join("\n\n")
+}
+
+test "an edition isn't ordered for a course that's never short" {
+  files = samples.files(
+    books: "Chem,6th,0,\nChem,7th,30,\nChem,8th,0,9th\nChem,9th,0,",
+    courses: "Honors,Chem,8th,9th\nReview,Chem,6th,7th\nChemistry,Chem,9th,7th",
+    enrollment: "Fall,Chemistry,60\nSpring,Honors,60\nSpring,Review,6\nSpring,Chemistry,26",
+    has_replaced_by: true,
+  )
+  expect advice_on(files) == """
+    == Fall: 2027-09-01 to 2027-12-17 ==
+
+    Order 30 copies, to arrive before 2027-09-01:
+      Book        Copies
+      Chem (9th)      30
+
+    Hand out to one-term classes, counting the order:
+      Course     Book        Copies
+      Chemistry  Chem (7th)      30
+      Chemistry  Chem (9th)      30
+
+    == Spring: 2028-01-10 to 2028-05-26 ==
+
+    Order 32 copies, to arrive before 2028-01-10:
+      Book        Copies
+      Chem (9th)      32
+
+    Hand out to one-term classes, counting the order:
+      Course     Book        Copies
+      Honors     Chem (9th)      60
+      Review     Chem (7th)       6
+      Chemistry  Chem (7th)      24
+      Chemistry  Chem (9th)       2
+
+    == All terms ==
+
+    Order 62 copies in all:
+      Book        Copies
+      Chem (9th)      62
+
+    """
+}
+
+test "nor is it when no edition is replaced" {
+  files = samples.files(
+    books: "Chem,6th,0\nChem,7th,30\nChem,8th,0\nChem,9th,0",
+    courses: "Honors,Chem,9th,8th\nReview,Chem,6th,7th\nChemistry,Chem,8th,7th",
+    enrollment: "Fall,Chemistry,60\nSpring,Honors,60\nSpring,Review,6\nSpring,Chemistry,26",
+  )
+  text = advice_on(files)
+  expect text.contains("Order 62 copies in all:") and not text.contains("6th")
+}
