@@ -64,6 +64,7 @@ pub fn Forecast.of(school: School, today: Date) -> Forecast {
     }
   }
 
+  claim every each in result.whole_order { is_for_short_course(each.book, result.terms, school) }
   claim names_real_books(result.whole_order, school)
   claim every term in result.terms { names_real_books(term.purchases, school) }
 
@@ -190,6 +191,24 @@ spec fn copies_in(purchases: [Purchase], title: Int, edition: Int) -> Int {
   } else {
     0
   })
+}
+
+// Some term shows a course short that requires this book, or one that it replaces.
+spec fn is_for_short_course(book: BookId, terms: [TermForecast], school: School) -> Bool {
+  any term in terms {
+    any outcome in term.outcomes {
+      outcome.without_book > 0
+        and school.courses.get(outcome.course) is some(course)
+        and is_or_replaces(book, course.requires, school)
+    }
+  }
+}
+
+spec fn is_or_replaces(book: BookId, other: BookId, school: School) -> Bool {
+  book == other or (book.title == other.title
+    and school.inventory.titles.get(other.title) is some(title)
+    and title.editions.get(other.edition) is some(edition)
+    and edition.replaced_by == book.edition)
 }
 
 spec fn names_real_books(purchases: [Purchase], school: School) -> Bool {

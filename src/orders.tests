@@ -45,6 +45,17 @@ fn SmallTerm.short_with(self, bought: [Size]) -> Int {
   model.unavoidable_shortage(stock, @courses)
 }
 
+fn required_by_short_courses(year: [SmallTerm]) -> List<Size> {
+  var editions = List<Size>()
+  for term in year {
+    for at, served in model.fair_shares(model.sizes(term.stock), term.courses) {
+      if served < term.courses[at].students { editions.push_unique(term.courses[at].required) }
+    }
+  }
+
+  editions.sorted()
+}
+
 test "the order is enough, comes no sooner than needed and has no spare copy" (year: SmallYear) {
   deliveries = deliveries_for(year.map(term => term.need()), 4)
   var bought = List.filled(4, Size(0))
@@ -56,7 +67,7 @@ test "the order is enough, comes no sooner than needed and has no spare copy" (y
 
   for edition, copies in bought {
     if copies == 0 { continue }
-    expect year.any(term => term.courses.any(course => course.required == edition))
+    expect required_by_short_courses(year).has(edition)
     var fewer = copy bought
     fewer[edition] -= 1
     expect year.any(term => term.short_with(fewer) > 0)
