@@ -23,6 +23,7 @@ None.
 14. Where the order would buy a replaced edition, it buys the replacement instead, as far as rules 1, 5, 11 and 12 allow. No ordered copy could be exchanged for its replacement, even by giving one continuing student another permitted edition, unless that leads to a hand-out that needs no order at all.
 15. A title with no replaced edition has the same shortages, order and hand-out as if books.csv had no `replaced_by` column.
 16. Marking an edition as replaced never takes a copy out of the stock, or changes the tables of what happens if nothing is ordered.
+17. The order names only editions that short courses require, and their replacements, even where buying another would take fewer copies.
 
 ## Other rules
 - Names and copy numbers match whatever their case and the spaces around them. Leading zeros matter in a title, an edition, a term or a course.
@@ -41,7 +42,6 @@ None.
 - A count is a whole number from 0 to 4,294,967,295.
 - A loan that's due today isn't overdue, and a term that starts today is still forecast.
 - It's an error if no term is left to forecast, so that an old file can't read as "nothing to order".
-- The order names only editions that short courses require, and their replacements, even where buying one that's only accepted would take fewer copies.
 - A course that permits a replacement gives up the copies that the school owns, where that saves ordering a replaced edition for a course that doesn't.
 - A larger order isn't placed to avoid a replaced edition. If the same ordered copies serve a course that permits the replacement in one term, and one that requires a third edition and doesn't in another, they're still ordered.
 - An exchange that would leave a short title with no order is skipped, and the replaced edition stays on the order. Rarely, the hand-out after an exchange needs no order at all, which the forecast's search had missed. Rule 16 keeps the tables, rule 12 then calls for an order, and rule 11 bars the exchanged one.

@@ -79,6 +79,10 @@ pub fn Forecast.of(school: School, today: Date) -> Forecast {
   })
 
   whole_order = purchases_between(plans, 0, coming.size)
+  if not are_for_short_courses(whole_order, coming, school) {
+    panic("an edition is ordered for no short course")
+  }
+
   hand_outs = plans.map(plan => plan.handed)
   forecast = Forecast { today, begun: copy terms[..first], terms: coming, whole_order, hand_outs }
   prove every title in 0..school.inventory.titles.size {
@@ -193,6 +197,26 @@ spec fn copies_in(purchases: [Purchase], title: Int, edition: Int) -> Int {
   })
 }
 
+fn are_for_short_courses(purchases: [Purchase], terms: [TermForecast], school: School) -> Bool {
+  claim if result {
+    every each in purchases { is_for_short_course(each.book, terms, school) }
+  }
+
+  var wanted = Set<BookId>()
+  for term in terms {
+    for outcome in term.outcomes {
+      invariant every book in wanted { is_for_short_course(book, terms, school) }
+
+      if outcome.without_book <= 0 { continue }
+      required = school.courses[outcome.course].requires
+      wanted.add(required)
+      if school.inventory.replacement(required) is some(newer) { wanted.add(newer) }
+    }
+  }
+
+  purchases.all(each => wanted.has(each.book))
+}
+
 // Some term shows a course short that requires this book, or one that it replaces.
 spec fn is_for_short_course(book: BookId, terms: [TermForecast], school: School) -> Bool {
   any term in terms {
@@ -205,10 +229,11 @@ spec fn is_for_short_course(book: BookId, terms: [TermForecast], school: School)
 }
 
 spec fn is_or_replaces(book: BookId, other: BookId, school: School) -> Bool {
-  book == other or (book.title == other.title
-    and school.inventory.titles.get(other.title) is some(title)
-    and title.editions.get(other.edition) is some(edition)
-    and edition.replaced_by == book.edition)
+  book == other
+    or (book.title == other.title
+      and school.inventory.titles.get(other.title) is some(title)
+      and title.editions.get(other.edition) is some(edition)
+      and edition.replaced_by == book.edition)
 }
 
 spec fn names_real_books(purchases: [Purchase], school: School) -> Bool {
@@ -253,7 +278,7 @@ fn plan_title(school: School, today: Date, title: Size, courses: [Size], first: 
   classes = hand_out.classes_of(school.courses, courses, first)
   if classes.is_empty() {
     unordered = one_term.map(need => sharing.share_out(need.stock, need.demands))
-    bought = orders.schedule(one_term, replaced_by)
+    bought = orders.schedule(one_term, replaced_by, orders.wanted_in(unordered))
     handed = hand_out.list(school.courses, courses, first, [])
     return TitlePlan { courses, unordered, handed, needs: one_term, bought }
   }

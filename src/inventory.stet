@@ -92,6 +92,10 @@ fn Inventory.read_books(books: Sheet) -> Inventory {
   inventory
 }
 
+pub fn Inventory.replacement(self, book: BookId) -> BookId? {
+  BookId { ..book, edition: try @titles[book.title].editions[book.edition].replaced_by }
+}
+
 // Pairs each replaced book with its replacement, which may be listed on a later line.
 fn Inventory.find_replacements(self, rows: [(Place, BookRow)]) -> List<(BookId, BookId)> {
   marked = rows.filter(((_, row)) => not unicode.trim(row.replaced_by).is_empty())

@@ -55,17 +55,33 @@ pub spec fn is_schedule(bought: [List<Size>], terms: [Need], edition_count: Int)
     and has_no_spare(bought[terms.size], terms)
 }
 
+// The editions that are required by the courses that these terms leave short.
+pub fn wanted_in(terms: [Allocation]) -> List<Size> {
+  var editions = List<Size>()
+  for books in terms {
+    for course, demand in books.demands {
+      if books.without_book(course) > 0 { editions.push_unique(demand.required) }
+    }
+  }
+
+  editions.sorted()
+}
+
 // Returns the copies of each edition that have been bought after 0, 1, 2 and so on of the terms.
-// So the last is the whole order, and each term's delivery is the difference between two.
-pub fn schedule(terms: [Need], replaced_by: [Size?]) -> List<List<Size>> {
+// So the last is the whole order, and each term's delivery is the difference between two. It buys
+// only the `wanted` editions, which have to be able to serve everyone, and their replacements.
+pub fn schedule(terms: [Need], replaced_by: [Size?], wanted: [Size]) -> List<List<Size>> {
   require every term in terms { term.stock.size == replaced_by.size }
   require names_editions_in_print(replaced_by)
   claim is_schedule(result, terms, replaced_by.size)
   claim has_none_to_exchange(result[terms.size], replaced_by, terms)
 
   bought = trim_and_schedule(fill_every_gap(terms, replaced_by.size), terms)
-  order = bought[terms.size]
-  if replacements_for(order, replaced_by).is_empty() { return bought }
+  order = limited_to(wanted, bought[terms.size], terms)
+  if order == bought[terms.size] and replacements_for(order, replaced_by).is_empty() {
+    return bought
+  }
+
   schedule_within(in_print(order, replaced_by, terms), terms, replaced_by.size)
 }
 
@@ -139,6 +155,20 @@ fn fill_gaps(edit order: List<Size>, term: Need) {
     order[demand.required] += books.without_book(course)
     proof gap_is_filled(before, order, term, books, course)
   }
+}
+
+// Once the earlier terms' copies are shared out too, a term's gap can fall on a course that wasn't
+// short. This leaves off such a course's edition, and makes up for it with the wanted ones.
+fn limited_to(wanted: [Size], order: [Size], terms: [Need]) -> List<Size> {
+  proved require every term in terms { term.stock.size == order.size }
+  claim result.size == order.size
+
+  kept: List<Size> =
+    List.filled_by(order.size, edition => if wanted.has(edition) { order[edition] } else { 0 })
+  if kept == order { return kept }
+  plenty = with_plenty(kept, wanted, terms)
+  if worst_shortage(terms, plenty) > 0 { panic("the wanted editions aren't enough") }
+  trimmed(plenty, kept, terms)
 }
 
 // Cuts an order that's enough for `terms` until no copy can be left off, keeping at least `floor`.

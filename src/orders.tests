@@ -5,9 +5,14 @@ fn one_course(students: u32, required: Size, take also_accepts: List<Size> = [])
   Need { stock: [10, 0], demands: [Demand { students, required, also_accepts }] }
 }
 
+fn schedule_for(terms: [Need], replaced_by: [Size?]) -> List<List<Size>> {
+  unordered = terms.map(term => sharing.share_out(term.stock, term.demands))
+  schedule(terms, replaced_by, wanted_in(unordered))
+}
+
 // What has to arrive before each term starts.
 fn deliveries_for(terms: [Need], edition_count: Size) -> List<List<Size>> {
-  bought = schedule(terms, List<Size?>.filled(edition_count, none))
+  bought = schedule_for(terms, List<Size?>.filled(edition_count, none))
   List.filled_by(
     terms.size,
     at => List.filled_by(
@@ -53,7 +58,7 @@ fn required_by_short_courses(year: [SmallTerm]) -> List<Size> {
     }
   }
 
-  editions.sorted()
+  editions
 }
 
 test "the order is enough, comes no sooner than needed and has no spare copy" (year: SmallYear) {
@@ -75,7 +80,7 @@ test "the order is enough, comes no sooner than needed and has no spare copy" (y
 }
 
 fn whole_order(terms: [Need], replaced_by: [Size?]) -> List<Size> {
-  schedule(terms, replaced_by)[terms.size]
+  schedule_for(terms, replaced_by)[terms.size]
 }
 
 test "a replaced edition is ordered only for those who can't use its replacement" {

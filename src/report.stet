@@ -176,8 +176,7 @@ fn out_of_print(school: School, forecast: Forecast) -> Text {
   running = courses_with_students(forecast)
   var text = ""
   for Purchase { book, .. } in forecast.whole_order {
-    edition = school.inventory.titles[book.title].editions[book.edition].replaced_by else continue
-    replacement = BookId { ..book, edition }
+    replacement = school.inventory.replacement(book) else continue
     for at, course in school.courses {
       if not course.permits(book) or course.permits(replacement) or not running.has(at) { continue }
       text += line(
