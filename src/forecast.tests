@@ -193,3 +193,20 @@ test "marking editions changes no shortage, and no other title's order or hand-o
     expect after.hand_outs[title] == before.hand_outs[title]
   }
 }
+
+// B can only take a 6th edition after C has given one up to save a substitute, a student at a time.
+test "exchanging and switching come to an end, even at one student a round" {
+  many = each(100, 1_000_000_000)
+  files = samples.files(
+    "Chem,6th,{many},\nChem,7th,3,\nChem,9th,0,\nChem,8th,0,9th",
+    "A,Chem,7th,9th\nB,Chem,8th,6th\nC,Chem,7th,6th\nD,Chem,7th,6th",
+    "Winter,A,{many - 1},\nFall,B,{many - 1},\nWinter,B,{many - 2},Spring\n"
+      + "Fall,C,{many + 1},Spring\nFall,D,1,\nWinter,D,{many},",
+    terms: samples.three_terms,
+    has_through: true,
+    has_replaced_by: true,
+  )
+  order = forecast_on("2027-06-15", files).whole_order
+  expect order.sum(each => each.copies) == 3 * many - 5
+  expect order.all(each => each.book.edition != 3)
+}
