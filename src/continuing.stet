@@ -93,8 +93,9 @@ fn settle_order(edit plan: Plan) {
 // Settling an exchanged order may find a plan that the first search missed, and that needs no order
 // at all. That one is passed over, since the title is shown as short and so has to be ordered.
 fn order_in_print(edit plan: Plan, replaced_by: [Size?]) {
-  var next = copy plan
+  var next = copy plan, trail = Trail()
   while exchange.for_replacements(edit next, replaced_by) {
+    trail.leap(edit next)
     settle_order(edit next)
     if next.order().sum() == 0 { return }
     plan = copy next
