@@ -895,3 +895,38 @@ test "nor is it when no edition is replaced" {
   text = advice_on(files)
   expect text.contains("Order 62 copies in all:") and not text.contains("6th")
 }
+
+test "an edition in print that a short course requires is ordered, if it does as well" {
+  files = samples.files(
+    books: "Chem,8th,0,9th\nChem,9th,0,\nChem,AP,0,",
+    courses: "A,Chem,8th,9th;AP\nB,Chem,AP,8th",
+    enrollment: "Fall,A,20\nSpring,B,20",
+    has_replaced_by: true,
+  )
+  expect advice_on(files) == """
+    == Fall: 2027-09-01 to 2027-12-17 ==
+
+    Order 20 copies, to arrive before 2027-09-01:
+      Book       Copies
+      Chem (AP)      20
+
+    Hand out to one-term classes, counting the order:
+      Course  Book       Copies
+      A       Chem (AP)      20
+
+    == Spring: 2028-01-10 to 2028-05-26 ==
+
+    Nothing more to order: the earlier terms' orders cover this one.
+
+    Hand out to one-term classes, counting the order:
+      Course  Book       Copies
+      B       Chem (AP)      20
+
+    == All terms ==
+
+    Order 20 copies in all:
+      Book       Copies
+      Chem (AP)      20
+
+    """
+}
