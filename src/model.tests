@@ -37,12 +37,22 @@ pub fn random_replacements(edit rng: Rng, count: Size) -> List<Size?> {
   })
 }
 
-// Leaves a copy off the order, and buys its replacement instead if it has one.
-pub fn exchanging_one(order: [Size], edition: Int, replaced_by: [Size?]) -> List<Size> {
-  var other = copy order
-  other[edition] -= 1
-  if replaced_by[edition] is some(newer) { other[newer] += 1 }
-  other
+// The orders that have one copy fewer of an edition. If it's replaced, the first has one more of
+// its replacement, and the others of an edition in print that short courses require.
+pub fn exchanging_one(
+  order: [Size],
+  edition: Int,
+  replaced_by: [Size?],
+  required: [Size],
+) -> List<List<Size>> {
+  var fewer = copy order
+  fewer[edition] -= 1
+  newer = replaced_by[edition] else return [fewer]
+  ([newer] + required.filter(each => replaced_by[each] is none)).map(instead => {
+    var other = copy fewer
+    other[instead] += 1
+    other
+  })
 }
 
 // The order as the clerk would redo it by hand.

@@ -75,6 +75,7 @@ pub fn schedule(terms: [Need], replaced_by: [Size?], wanted: [Size]) -> List<Lis
   require names_editions_in_print(replaced_by)
   claim is_schedule(result, terms, replaced_by.size)
   claim has_none_to_exchange(result[terms.size], replaced_by, terms)
+  claim has_none_to_exchange_for(wanted, result[terms.size], replaced_by, terms)
 
   bought = trim_and_schedule(fill_every_gap(terms, replaced_by.size), terms)
   order = limited_to(wanted, bought[terms.size], terms)

@@ -108,7 +108,14 @@ test "replacements take the place of all the copies that they can" (year: SmallY
   expect year.all(term => term.short_with(order) == 0)
   for edition, copies in order {
     if copies == 0 { continue }
-    expect year.any(term => term.short_with(model.exchanging_one(order, edition, replaced_by)) > 0)
+    for other in model.exchanging_one(
+      order,
+      edition,
+      replaced_by,
+      required_by_short_courses(year),
+    ) {
+      expect year.any(term => term.short_with(other) > 0)
+    }
   }
 
   by_hand = model.exchanging_all(whole_order(terms, [none, none, none, none]), replaced_by)

@@ -15,6 +15,27 @@ pub spec fn has_none_to_exchange(order: [Int], replaced_by: [Size?], terms: [Nee
   }
 }
 
+// Nor would any number of one of these editions, if it's in print.
+pub spec fn has_none_to_exchange_for(
+  editions: [Size],
+  order: [Int],
+  replaced_by: [Size?],
+  terms: [Need],
+) -> Bool {
+  every offered in editions {
+    every other: List<Size> {
+      every edition, copies in order {
+        if replaced_by.get(offered) is some(none)
+            and replaced_by.get(edition) is some(some(_))
+            and is_within_but_for(offered, other, order)
+            and every term in terms { is_enough(other, term) } {
+          other[edition] == copies
+        }
+      }
+    }
+  }
+}
+
 pub spec fn is_within_but_for(free: Int, smaller: [Int], larger: [Int]) -> Bool {
   smaller.size == larger.size
     and every edition, copies in smaller { edition == free or copies <= larger[edition] }

@@ -218,7 +218,9 @@ pub fn Year.expect_right_order(self, shown: [Given], hand_out: [List<Int>], boug
     var fewer = copy order
     fewer[edition] -= 1
     expect not @can_do_with(fewer, given)
-    if @can_do_with(model.exchanging_one(order, edition, @replaced_by), given) {
+    if @replaced_by[edition] is none { continue }
+    others = model.exchanging_one(order, edition, @replaced_by, wanted)
+    if @can_do_with(others[0], given) or others.any(other => @is_enough(other, given)) {
       expect @could_order_nothing()
     }
   }
@@ -229,11 +231,14 @@ pub fn Year.expect_right_order(self, shown: [Given], hand_out: [List<Int>], boug
   }
 }
 
+fn Year.is_enough(self, order: List<Size>, given: [Given]) -> Bool {
+  @buying(List.filled(given.size, order)).serves_all(given)
+}
+
 // The order serves everyone, if need be by giving one continuing student another edition.
 fn Year.can_do_with(self, order: List<Size>, given: [Given]) -> Bool {
-  year = @buying(List.filled(given.size, order))
-  year.serves_all(given)
-    or @changes(given).any(change => year.serves_all(changed(copy given, change)))
+  @is_enough(order, given)
+    or @changes(given).any(change => @is_enough(order, changed(copy given, change)))
 }
 
 // Tries every hand-out, a student at a time. A class takes its editions in order, from `lowest` on.
@@ -287,11 +292,11 @@ fn Year.buying(self, bought: [List<Size>]) -> Year {
 
 fn Year.serves_all(self, given: [Given]) -> Bool { @least_short(given)?.sum() == 0 }
 
-fn Year.required_by_short_courses(self, given: [Given]) -> Set<Int> {
-  var editions = Set<Int>()
+fn Year.required_by_short_courses(self, given: [Given]) -> List<Size> {
+  var editions = List<Size>()
   for term, courses in @courses {
     for at, course in courses {
-      if given[term][at].sum() < course.students { editions.add(course.required) }
+      if given[term][at].sum() < course.students { editions.push_unique(course.required) }
     }
   }
 
