@@ -20,7 +20,7 @@ None.
     - lets a copy be left off the order.
 12. A title is ordered exactly when some term shows it short. If it isn't, its hand-out agrees with the substitutes shown.
 13. A title with no continuing class is forecast term by term, just as if enrollment.csv had no `through` column.
-14. Where the order would buy a replaced edition, it buys the replacement instead, as far as rules 1, 5, 11 and 12 allow. No ordered copy could be exchanged for its replacement, even by giving one continuing student another permitted edition, unless that leads to a hand-out that needs no order at all.
+14. Where the order would buy a replaced edition, it buys the replacement instead, as far as rules 1, 5, 11 and 12 allow. No ordered copy could be exchanged for its replacement, even by giving one continuing student another permitted edition. Nor could one be exchanged, with the same hand-out to continuing classes, for one copy of an edition in print that a short course requires. The exception is an exchange that would leave a short title with no order.
 15. A title with no replaced edition has the same shortages, order and hand-out as if books.csv had no `replaced_by` column.
 16. Marking an edition as replaced never takes a copy out of the stock, or changes the tables of what happens if nothing is ordered.
 17. The order names only editions that short courses require, and their replacements, even where buying another would take fewer copies.
@@ -43,7 +43,8 @@ None.
 - A loan that's due today isn't overdue, and a term that starts today is still forecast.
 - It's an error if no term is left to forecast, so that an old file can't read as "nothing to order".
 - A course that permits a replacement gives up the copies that the school owns, where that saves ordering a replaced edition for a course that doesn't.
-- A larger order isn't placed to avoid a replaced edition. If the same ordered copies serve a course that permits the replacement in one term, and one that requires a third edition and doesn't in another, they're still ordered.
+- A larger order isn't placed to avoid a replaced edition. If the same ordered copies serve a course that permits the replacement in one term, and one that requires a third edition and doesn't in another, they're still ordered, unless as many of the third would serve both.
+- An edition's own replacement is tried first, and then the editions in print that short courses require, in the order of books.csv.
 - An exchange that would leave a short title with no order is skipped, and the replaced edition stays on the order. Rarely, the hand-out after an exchange needs no order at all, which the forecast's search had missed. Rule 16 keeps the tables, rule 12 then calls for an order, and rule 11 bars the exchanged one.
 - The lines on out-of-print editions follow the whole order's rows, and then courses.csv. A course that only accepts the edition gets one too.
 - An edition that names itself in `replaced_by` "is itself replaced". That column's mistakes are looked for after the rest of books.csv's, and name the book as the row writes it.

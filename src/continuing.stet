@@ -1,6 +1,6 @@
 // Plans a title that has continuing classes, both without an order and with one.
 import ./allocation { Allocation }
-import ./exchange
+import ./exchange { Way }
 import ./orders { Need }
 import ./plan { Continuing, Plan }
 import ./switches
@@ -27,10 +27,10 @@ pub fn Outlook.of(needs: [Need], classes: [Continuing], replaced_by: [Size?]) ->
   // The spare copies can let classes swap editions, and so find a plan that needs no order after
   // all.
   if ordered.order().sum() == 0 { unordered = ordered }
-  order_in_print(edit ordered, replaced_by)
-
   books = unordered.allocations(needs)
   if not plan.are_kept(books, classes) { panic("a continuing student loses a copy") }
+
+  order_in_print(edit ordered, replaced_by, orders.wanted_in(books))
   Outlook {
     unordered: books,
     order: ordered.order(),
@@ -91,13 +91,18 @@ fn settle_order(edit plan: Plan) {
 }
 
 // Settling an exchanged order may find a plan that the first search missed, and that needs no order
-// at all. That one is passed over, since the title is shown as short and so has to be ordered.
-fn order_in_print(edit plan: Plan, replaced_by: [Size?]) {
-  var next = copy plan, trail = Trail()
-  while exchange.for_replacements(edit next, replaced_by) {
+// at all. That way is then given up, since the title is shown as short and so has to be ordered.
+fn order_in_print(edit plan: Plan, replaced_by: [Size?], wanted: [Size]) {
+  var ways: List<Way> = Way.all, next = copy plan, trail = Trail()
+  while ways.find_where(way => way.exchange(edit next, replaced_by, wanted)) is some(used) {
     trail.leap(edit next)
     settle_order(edit next)
-    if next.order().sum() == 0 { return }
-    plan = copy next
+    if next.order().sum() > 0 {
+      plan = copy next
+    } else {
+      _ = ways.remove(used)
+      next = copy plan
+      trail = Trail()
+    }
   }
 }

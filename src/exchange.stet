@@ -1,16 +1,33 @@
-// Changes a plan's hand-out, so that its order can have replacements in place of replaced editions.
+// Has a plan's order buy editions that are in print, in place of replaced ones.
 import ./allocation { Demand }
 import ./orders
 import ./plan { Plan }
 import ./switches
 import ./trail { Trail }
 
-// Returns false if no replaced copy can be taken off the order. The plan has to serve everyone, and
-// it still does afterward, but perhaps with copies to spare.
-pub fn for_replacements(edit plan: Plan, replaced_by: [Size?]) -> Bool {
+// They're tried in this order.
+pub type Way = change_hand_out | keep_hand_out
+
+// Returns false if it takes no replaced copy off the order. The plan has to serve everyone, and it
+// still does afterward, but perhaps with copies to spare.
+pub fn Way.exchange(self, edit plan: Plan, replaced_by: [Size?], wanted: [Size]) -> Bool {
+  if orders.replacements_for(plan.order(), replaced_by).is_empty() { return false }
+  match self {
+    :change_hand_out => for_replacements(edit plan, replaced_by)
+    :keep_hand_out => for_wanted(edit plan, replaced_by, wanted)
+  }
+}
+
+fn for_wanted(edit plan: Plan, replaced_by: [Size?], wanted: [Size]) -> Bool {
+  exchanged = orders.fewest_replaced(plan.order(), replaced_by, wanted, plan.pinned_needs())
+  if exchanged == plan.order() { return false }
+  plan.restock(List.filled(plan.terms.size, exchanged))
+  true
+}
+
+fn for_replacements(edit plan: Plan, replaced_by: [Size?]) -> Bool {
   order = plan.order()
   offered = orders.replacements_for(order, replaced_by)
-  if offered.is_empty() { return false }
 
   // Replaced copies are only needed for what the strict courses would lack with the stock to
   // themselves.

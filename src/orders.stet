@@ -83,7 +83,7 @@ pub fn schedule(terms: [Need], replaced_by: [Size?], wanted: [Size]) -> List<Lis
     return bought
   }
 
-  schedule_within(in_print(order, replaced_by, terms), terms, replaced_by.size)
+  schedule_within(fewest_replaced(order, replaced_by, wanted, terms), terms, replaced_by.size)
 }
 
 // The same, but it only buys copies that are in `order`, which has to be enough.

@@ -123,3 +123,27 @@ test "replacements take the place of all the copies that they can" (year: SmallY
     expect every edition, copies in order { copies <= by_hand[edition] }
   }
 }
+
+test "a larger order isn't placed to avoid a replaced edition" {
+  terms = [(0, 1), (2, 0)].map(((required, accepted)) => Need {
+    stock: [0, 0, 0],
+    demands: [Demand { students: 20, required, also_accepts: [accepted] }],
+  })
+
+  expect whole_order(terms, [1, none, none]) == [20, 0, 0]
+}
+
+// Editions 0 and 1 are replaced. The last two terms have one copy to spare between them, which an
+// exchange of 0 for 2 uses up in one, and an exchange of 1 for 3 in the other.
+test "two exchanges that take turns at one spare copy end at once" {
+  many = u32(1_000_000_000)
+  terms = [(0, 2, many), (1, 3, many), (0, 3, many), (1, 2, many - 1)].map(
+    ((required, accepted, students)) => Need {
+      stock: [0, 0, 0, 0, 0],
+      demands: [Demand { students, required, also_accepts: [accepted] }],
+    }
+  )
+
+  order = fewest_replaced([many, many, 0, 0, 0], [4, 4, none, none, none], [2, 3], terms)
+  expect order == [0, 0, many, many, 0]
+}

@@ -52,6 +52,57 @@ pub fn names_editions_in_print(replaced_by: [Size?]) -> Bool {
   })
 }
 
+// Exchanges replaced copies for their replacements, and then copy for copy for the `wanted`
+// editions that are in print. One exchange can make room for another, so it goes on until there's
+// none.
+pub fn fewest_replaced(
+  take order: List<Size>,
+  replaced_by: [Size?],
+  wanted: [Size],
+  terms: [Need],
+) -> List<Size> {
+  require every term in terms { term.stock.size == order.size }
+  require replaced_by.size == order.size, names_editions_in_print(replaced_by)
+  claim result.size == replaced_by.size
+  claim has_none_to_exchange(result, replaced_by, terms)
+  claim has_none_to_exchange_for(wanted, result, replaced_by, terms)
+
+  var earlier = List<List<Size>>()
+  loop {
+    before = copy order
+    order = in_print(order, replaced_by, terms)
+    var is_settled = order == before
+    for offered in wanted {
+      if replaced_by[offered] is not none { continue }
+      exchanged = in_print(order, all_replaced_by(offered, replaced_by), terms)
+      if exchanged != order { is_settled = false }
+      order = exchanged
+    }
+
+    if is_settled { return order }
+    earlier.push(before)
+    for mark in earlier { leap(edit order, mark, terms) }
+  }
+}
+
+// As if `offered` were every replaced edition's replacement.
+fn all_replaced_by(offered: Size, replaced_by: [Size?]) -> List<Size?> {
+  replaced_by.map(newer => if newer is none { none } else { some(offered) })
+}
+
+// Two exchanges may take turns at one spare copy, billions of times. So this doubles the changes
+// since `earlier`, for as long as the order is still enough.
+fn leap(edit order: List<Size>, earlier: [Size], terms: [Need]) {
+  proved require every term in terms { term.stock.size == order.size }
+  claim order.size == old order.size
+
+  while every edition, copies in order { 2 * copies >= earlier[edition] } {
+    further = List.filled_by(order.size, edition => Size(2 * order[edition] - earlier[edition]))
+    if worst_shortage(terms, further) > 0 { return }
+    order = further
+  }
+}
+
 // Keeps only the replaced copies that some student would lack, however many of the replacements
 // were bought. The result is enough, but may have copies to spare.
 pub fn in_print(order: [Size], replaced_by: [Size?], terms: [Need]) -> List<Size> {
@@ -59,7 +110,9 @@ pub fn in_print(order: [Size], replaced_by: [Size?], terms: [Need]) -> List<Size
   require replaced_by.size == order.size, names_editions_in_print(replaced_by)
   claim has_none_to_exchange(result, replaced_by, terms)
 
-  plenty = with_plenty(order, replacements_for(order, replaced_by), terms)
+  offered = replacements_for(order, replaced_by)
+  if offered.is_empty() { return order }
+  plenty = with_plenty(order, offered, terms)
   if worst_shortage(terms, plenty) > 0 { panic("the order isn't enough") }
   none_replaced = List.filled_by(order.size, edition => {
     if replaced_by[edition] is none { plenty[edition] } else { Size(0) }
