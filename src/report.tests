@@ -930,3 +930,98 @@ test "an edition in print that a short course requires is ordered, if it does as
 
     """
 }
+
+test "two classes in a row take the school's copies, so that the replacement can be ordered" {
+  files = samples.files(
+    books: "Chem,7th,30,\nChem,8th,0,9th\nChem,9th,0,",
+    courses: "Chemistry,Chem,8th,7th\nLab,Chem,7th,9th",
+    enrollment: "F27,Lab,30,\nF27,Chemistry,30,S28\nF28,Chemistry,30,S29",
+    terms: "F27,2027-09-01,2027-12-17\nS28,2028-01-10,2028-05-26\n"
+      + "F28,2028-09-01,2028-12-17\nS29,2029-01-10,2029-05-26",
+    has_through: true,
+    has_replaced_by: true,
+  )
+  expect advice_on(files) == """
+    == F27: 2027-09-01 to 2027-12-17 ==
+
+    Order 30 copies, to arrive before 2027-09-01:
+      Book        Copies
+      Chem (9th)      30
+
+    Hand out to continuing classes, counting the order:
+      Course     Through  Book        Copies
+      Chemistry  S28      Chem (7th)      30
+
+    Hand out to one-term classes, counting the order:
+      Course  Book        Copies
+      Lab     Chem (9th)      30
+
+    == S28: 2028-01-10 to 2028-05-26 ==
+
+    Nothing to order.
+
+    == F28: 2028-09-01 to 2028-12-17 ==
+
+    Nothing to order.
+
+    Hand out to continuing classes, counting the order:
+      Course     Through  Book        Copies
+      Chemistry  S29      Chem (7th)      30
+
+    == S29: 2029-01-10 to 2029-05-26 ==
+
+    Nothing to order.
+
+    == All terms ==
+
+    Order 30 copies in all:
+      Book        Copies
+      Chem (9th)      30
+
+    """
+}
+
+test "so does a class that another has to make way for" {
+  files = samples.files(
+    books: "Chem,6th,30,\nChem,7th,30,\nChem,8th,0,9th\nChem,9th,0,",
+    courses: "Chemistry,Chem,8th,7th\nLab,Chem,7th,9th\nReview,Chem,7th,6th",
+    enrollment: "Fall,Lab,30,\nFall,Chemistry,30,Winter\nWinter,Review,30,Spring",
+    terms: samples.three_terms,
+    has_through: true,
+    has_replaced_by: true,
+  )
+  expect advice_on(files) == """
+    == Fall: 2027-09-01 to 2027-12-17 ==
+
+    Order 30 copies, to arrive before 2027-09-01:
+      Book        Copies
+      Chem (9th)      30
+
+    Hand out to continuing classes, counting the order:
+      Course     Through  Book        Copies
+      Chemistry  Winter   Chem (7th)      30
+
+    Hand out to one-term classes, counting the order:
+      Course  Book        Copies
+      Lab     Chem (9th)      30
+
+    == Winter: 2028-01-10 to 2028-03-10 ==
+
+    Nothing to order.
+
+    Hand out to continuing classes, counting the order:
+      Course  Through  Book        Copies
+      Review  Spring   Chem (6th)      30
+
+    == Spring: 2028-03-20 to 2028-05-26 ==
+
+    Nothing to order.
+
+    == All terms ==
+
+    Order 30 copies in all:
+      Book        Copies
+      Chem (9th)      30
+
+    """
+}
