@@ -45,6 +45,35 @@ test "they keep them with replaced editions, which change only the order and the
   }
 }
 
+fn expect_only_what_strict_courses_lack(year: Year) {
+  order = Outlook.of(year.needs(), year.classes, year.replaced_by).order
+  for edition, copies in order {
+    newer = year.replaced_by[edition] else continue
+    if copies == 0 { continue }
+    strict = year.without_users_of(newer)
+    lacking = Outlook.of(strict.needs(), strict.classes, order.map(_ => none)).order.sum()
+    expect copies <= lacking or year.could_order_nothing()
+  }
+}
+
+// The school owns none of the replaced editions, as that's when most is ordered.
+test "a replaced edition is only ordered for what the stricter courses would lack alone" (
+  seed: u64,
+) {
+  var rng = random.new(seed)
+  for _ in 0..10 {
+    var year = Year.random(edit rng, min_terms: 4)
+    year.replaced_by = model.random_replacements(edit rng, year.replaced_by.size)
+    for edit stock in year.stock {
+      for edition, newer in year.replaced_by {
+        if newer is not none { stock[edition] = 0 }
+      }
+    }
+
+    expect_only_what_strict_courses_lack(year)
+  }
+}
+
 test "if every course permits the replacements, they're ordered copy for copy, or fewer" (
   seed: u64,
 ) {

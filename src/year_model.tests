@@ -17,8 +17,8 @@ pub data Year {
 pub type Given = List<List<Int>>
 
 // It has about as many copies as students, and a few more as loans come back.
-pub fn Year.random(edit rng: Rng) -> Year {
-  term_count = 2 + rng.below(3)
+pub fn Year.random(edit rng: Rng, min_terms: Int = 2) -> Year {
+  term_count = min_terms + rng.below(3)
   edition_count = 2 + rng.below(3)
   rules = List.filled_by(2 + rng.below(4), _ => SmallCourse {
     students: 0,
@@ -50,6 +50,19 @@ pub fn Year.random(edit rng: Rng) -> Year {
       }
 
       first = last + 1
+    }
+  }
+
+  year
+}
+
+// The same year without the courses that permit this edition.
+pub fn Year.without_users_of(self, edition: Int) -> Year {
+  var year = copy self
+  year.classes.retain(class => not @courses[0][class.course].can_use(edition))
+  for edit courses in year.courses {
+    for edit course in courses {
+      if course.can_use(edition) { course.students = 0 }
     }
   }
 
@@ -242,7 +255,7 @@ fn Year.can_do_with(self, order: List<Size>, given: [Given]) -> Bool {
 }
 
 // Tries every hand-out, a student at a time. A class takes its editions in order, from `lowest` on.
-fn Year.could_order_nothing(self, lowest: Int = 0) -> Bool {
+pub fn Year.could_order_nothing(self, lowest: Int = 0) -> Bool {
   if any term, stock in @stock { model.unavoidable_shortage(stock, @courses[term]) > 0 } {
     return false
   }
