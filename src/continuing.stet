@@ -18,15 +18,7 @@ pub fn Outlook.of(needs: [Need], classes: [Continuing], replaced_by: [Size?]) ->
   claim result.unordered.size == needs.size
   claim every term, books in result.unordered { books.stock == needs[term].stock }
 
-  var unordered = Plan(needs, copy classes)
-  settle_fairly(edit unordered)
-  var ordered = copy unordered
-  ordered.buy_for_everyone()
-  settle_order(edit ordered)
-
-  // The spare copies can let classes swap editions, and so find a plan that needs no order after
-  // all.
-  if ordered.order().sum() == 0 { unordered = ordered }
+  var (unordered, ordered) = search(needs, classes)
   books = unordered.allocations(needs)
   if not plan.are_kept(books, classes) { panic("a continuing student loses a copy") }
 
@@ -36,6 +28,20 @@ pub fn Outlook.of(needs: [Need], classes: [Continuing], replaced_by: [Size?]) ->
     order: ordered.order(),
     hand_out: classes.map(class => ordered.terms[class.first].given[class.course]),
   }
+}
+
+// Returns a plan with no order, and one that serves everyone. It takes no edition as replaced.
+pub fn search(needs: [Need], classes: [Continuing]) -> (Plan, Plan) {
+  var unordered = Plan(needs, copy classes)
+  settle_fairly(edit unordered)
+  var ordered = copy unordered
+  ordered.buy_for_everyone()
+  settle_order(edit ordered)
+
+  // The spare copies can let classes swap editions, and so find a plan that needs no order after
+  // all.
+  if ordered.order().sum() == 0 { unordered = ordered }
+  (unordered, ordered)
 }
 
 // Switching editions changes what's kept, and so the fair shares, which may call for more switches.

@@ -1,19 +1,23 @@
 // Has a plan's order buy editions that are in print, in place of replaced ones.
 import ./allocation { Demand }
+import ./continuing
 import ./orders
 import ./plan { Plan }
 import ./switches
 import ./trail { Trail }
 
 // They're tried in this order.
-pub type Way = change_hand_out | keep_hand_out
+pub type Way = change_hand_out | new_hand_out | keep_hand_out
 
 // Returns false if it takes no replaced copy off the order. The plan has to serve everyone, and it
 // still does afterward, but perhaps with copies to spare.
 pub fn Way.exchange(self, edit plan: Plan, replaced_by: [Size?], wanted: [Size]) -> Bool {
-  if orders.replacements_for(plan.order(), replaced_by).is_empty() { return false }
+  offered = orders.replacements_for(plan.order(), replaced_by)
+  if offered.is_empty() { return false }
   match self {
-    :change_hand_out => for_replacements(edit plan, replaced_by)
+    :change_hand_out =>
+      for_replacements(edit plan, strict_part(plan, offered), offered, replaced_by)
+    :new_hand_out => offered.any(newer => afresh(edit plan, newer, replaced_by, wanted))
     :keep_hand_out => for_wanted(edit plan, replaced_by, wanted)
   }
 }
@@ -25,19 +29,70 @@ fn for_wanted(edit plan: Plan, replaced_by: [Size?], wanted: [Size]) -> Bool {
   true
 }
 
-fn for_replacements(edit plan: Plan, replaced_by: [Size?]) -> Bool {
-  order = plan.order()
-  offered = orders.replacements_for(order, replaced_by)
+// The courses that permit none of the offered editions.
+fn strict_part(plan: Plan, offered: [Size]) -> Plan {
+  plan.only_for(demand => first_permitted(demand, offered) is none)
+}
 
-  // Replaced copies are only needed for what the strict courses would lack with the stock to
-  // themselves.
-  var strict = plan.only_for(demand => first_permitted(demand, offered) is none)
-  strict.count_as_owned(edition => replaced_by[edition] is none)
+// Several strict classes may have to change editions at once, which no one switch leads to. So this
+// plans them from the start, with the whole stock to themselves.
+fn afresh(edit plan: Plan, newer: Size, replaced_by: [Size?], wanted: [Size]) -> Bool {
+  order = plan.order()
+  alone = strict_part(plan, [newer])
+
+  // The search is slow, so it's skipped if no hand-out could do with fewer replaced copies.
+  only_newer = replaced_by.map(each => if each == newer { each } else { none })
+  if orders.in_print(order, only_newer, alone.loose_needs()) == order { return false }
+
+  (_, fresh) = continuing.search(alone.loose_needs(), alone.classes)
+  lacking = fresh.order()
+
+  // What they lack may be an edition that isn't on the order. Adding it is the last resort, for
+  // when the order has more copies of a replaced edition than they lack.
+  var larger = copy order
+  if any edition, copies in order { replaced_by[edition] == newer and copies > lacking.sum() } {
+    for edition in wanted { larger[edition] = max(order[edition], lacking[edition]) }
+  }
+
+  for supply in [order, larger] {
+    var strict = copy fresh, next = copy plan
+    strict.restock(List.filled(plan.terms.size, supply))
+    if strict.shortages().sum() == 0
+        and for_replacements(edit next, strict, [newer], replaced_by)
+        and replaced_copies(next.order(), replaced_by) < replaced_copies(order, replaced_by) {
+      plan = next
+      return true
+    }
+  }
+
+  false
+}
+
+fn replaced_copies(order: [Size], replaced_by: [Size?]) -> Int {
+  var total = 0
+  for edition, copies in order {
+    if replaced_by[edition] is not none { total += copies }
+  }
+
+  total
+}
+
+// Replaced copies are only needed for what the strict courses would lack with the stock to
+// themselves. `strict` has to serve all of those, with at least the plan's order.
+fn for_replacements(
+  edit plan: Plan,
+  take strict: Plan,
+  offered: [Size],
+  replaced_by: [Size?],
+) -> Bool {
+  order = strict.order()
+  is_exchanged = replaced_by.map(each => each is some(newer) and offered.has(newer))
+  strict.count_as_owned(edition => not is_exchanged[edition])
   if not shrink_order(edit strict) { return false }
 
   var supply = orders.with_plenty(order, offered, plan.pinned_needs())
   for edition, copies in strict.order() {
-    if replaced_by[edition] is not none { supply[edition] = copies }
+    if is_exchanged[edition] { supply[edition] = copies }
   }
 
   plan.follow(strict)

@@ -49,8 +49,8 @@ pub fn TermPlan.pinned_need(self) -> Need {
 
 pub type Plan { pub readonly classes: List<Continuing>, pub readonly terms: List<TermPlan> }
 
-// Shares out each term's copies in turn, with no thought for the later terms. `needs` has only the
-// one-term classes' students.
+// Shares out each term's copies in turn, with no thought for the later terms. `needs` only has to
+// have the one-term classes' students.
 pub fn Plan.new(needs: [Need], take classes: List<Continuing>) -> Plan {
   var terms = needs.map(need => TermPlan(need.stock, need.demands))
   for class in classes {
@@ -221,9 +221,15 @@ pub fn Plan.restock(edit self, bought: [List<Size>]) {
 
 pub fn Plan.pinned_needs(self) -> List<Need> { @terms.map(term => term.pinned_need()) }
 
+// What each term needs, if continuing students could change editions from one to the next.
+pub fn Plan.loose_needs(self) -> List<Need> {
+  @terms.map(term => Need { stock: term.stock, demands: term.demands })
+}
+
 // The same plan, where the other courses have no students.
 pub fn Plan.only_for(self, is_included: fn(Demand) -> Bool) -> Plan {
   var plan = copy self
+  plan.classes.retain(class => is_included(@terms[class.first].demands[class.course]))
   for edit term in plan.terms {
     for course in 0..term.demands.size {
       if is_included(term.demands[course]) { continue }
