@@ -33,14 +33,22 @@ pub fn TermPlan.without_book(self, course: Size) -> Int {
   @demands[course].students - @given[course].sum()
 }
 
-// What the term needs, if continuing students can use only the editions that they have.
+// What the term needs, if continuing students can use only the editions that they have. Those with
+// the same edition are counted together, as the time to share a term out grows with its demands.
 pub fn TermPlan.pinned_need(self) -> Need {
-  var demands = copy @demands
+  var demands = List<Demand>(), held = List.filled(@stock.size, 0)
   for course, row in @given {
-    if @classes[course] is none { continue }
-    demands[course].students = 0
-    for required, copies in row {
-      if copies > 0 { demands.push(Demand { students: u32(copies), required }) }
+    if @classes[course] is none {
+      demands.push(@demands[course])
+    } else {
+      for edition, copies in row { held[edition] += copies }
+    }
+  }
+
+  most = Int(u32.max_value())
+  for required, copies in held {
+    for start in 0..copies by most {
+      demands.push(Demand { students: u32(min(copies - start, most)), required })
     }
   }
 

@@ -41,3 +41,12 @@ test "steps are repeated until a class would lose a copy that it keeps" {
   ])
   expect plan.terms[1].given == [[20], [20]]
 }
+
+test "continuing students with one edition are counted together, however many they are" {
+  many = u32.max_value()
+  classes =
+    List.filled_by(3, course => Continuing { course, first: 0, last: 1, students: many - 1 })
+  demands = List.filled(3, Demand { students: 0, required: 0 })
+  plan = Plan(List.filled(2, Need { stock: [3 * Int(many)], demands }), classes)
+  expect plan.terms[1].pinned_need().demands.map(each => each.students) == [many, many, many - 3]
+}
