@@ -43,7 +43,7 @@ None.
 - A loan that's due today isn't overdue, and a term that starts today is still forecast.
 - It's an error if no term is left to forecast, so that an old file can't read as "nothing to order".
 - A course that permits a replacement gives up the copies that the school owns, where that saves ordering a replaced edition for a course that doesn't.
-- A larger order isn't placed to avoid a replaced edition. If the same ordered copies serve a course that permits the replacement in one term, and one that requires a third edition and doesn't in another, they're still ordered, unless as many of the third would serve both.
+- A larger order isn't placed to avoid the replaced copies that stricter courses would lack anyway. If the same ordered copies serve a course that permits the replacement in one term, and one that requires a third edition and doesn't in another, they're still ordered, unless as many of the third would serve both.
 - What the courses that don't permit a replacement would lack is what the forecast would order for them, if the title had no other courses. If the order has more of the replaced edition than that, another edition that a short course requires may be added to cut it.
 - An edition's own replacement is tried first, and then the editions in print that short courses require, in the order of books.csv.
 - An exchange that would leave a short title with no order is skipped, and the replaced edition stays on the order. Rarely, the hand-out after an exchange needs no order at all, which the forecast's search had missed. Rule 16 keeps the tables, rule 12 then calls for an order, and rule 11 bars the exchanged one.

@@ -133,6 +133,18 @@ test "a larger order isn't placed to avoid a replaced edition" {
   expect whole_order(terms, [1, none, none]) == [20, 0, 0]
 }
 
+// Edition 0 is exchanged for its replacement, 1, and for 3, which is all that it takes.
+test "nor is one placed because an earlier exchange left copies to spare" {
+  demands: List<List<Demand>> = [
+    [Demand { students: 9, required: 0, also_accepts: [3] }],
+    [Demand { students: 9, required: 1, also_accepts: [2] }],
+    [Demand { students: 9, required: 4, also_accepts: [2] }],
+  ]
+  terms = demands.map(each => Need { stock: [0, 0, 0, 0, 0], demands: each })
+  order = fewest_replaced([9, 0, 9, 0, 0], [1, none, 3, none, none], [0, 1, 4], terms)
+  expect order == [0, 0, 9, 9, 0]
+}
+
 // Editions 0 and 1 are replaced. The last two terms have one copy to spare between them, which an
 // exchange of 0 for 2 uses up in one, and an exchange of 1 for 3 in the other.
 test "two exchanges that take turns at one spare copy end at once" {

@@ -70,19 +70,28 @@ pub fn fewest_replaced(
   var earlier = List<List<Size>>()
   loop {
     before = copy order
-    order = in_print(order, replaced_by, terms)
-    var is_settled = order == before
+    var is_settled = not exchange(edit order, replaced_by, terms)
     for offered in wanted {
       if replaced_by[offered] is not none { continue }
-      exchanged = in_print(order, all_replaced_by(offered, replaced_by), terms)
-      if exchanged != order { is_settled = false }
-      order = exchanged
+      if exchange(edit order, all_replaced_by(offered, replaced_by), terms) { is_settled = false }
     }
 
     if is_settled { return order }
     earlier.push(before)
     for mark in earlier { leap(edit order, mark, terms) }
   }
+}
+
+// Returns false if there's nothing to exchange. It leaves off spare copies, since the next exchange
+// could come to need them, and so make the order larger.
+fn exchange(edit order: List<Size>, replaced_by: [Size?], terms: [Need]) -> Bool {
+  claim order.size == old order.size
+  claim result or (order == old order and has_none_to_exchange(order, replaced_by, terms))
+
+  exchanged = in_print(order, replaced_by, terms)
+  if exchanged == order { return false }
+  order = schedule_within(exchanged, terms, order.size)[terms.size]
+  true
 }
 
 // As if `offered` were every replaced edition's replacement.
