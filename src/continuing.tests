@@ -1,6 +1,6 @@
 import random
 import ./allocation { Demand }
-import ./model { SmallCourse }
+import ./model { SmallCourse, tiny_or_huge }
 import ./plan { Step }
 import ./year_model { Year }
 
@@ -200,5 +200,3 @@ test "a year with tiny and huge numbers mixed is planned at once" (seed: u64) {
     }
   }
 }
-
-fn tiny_or_huge(edit rng: random.Rng) -> u32 { u32(rng.below(3) * 2_000_000_000 + rng.below(3)) }

@@ -1,12 +1,8 @@
 import random
 import ./model { Few, SmallCourses }
 import ./random_school { RandomSchool }
-import ./samples
+import ./samples { forecast_on }
 import ./sheets { Sheet }
-
-fn forecast_on(today: Str, files: school.Files) -> Forecast {
-  Forecast.of(School.read(files), Date.read(today) else panic("not a date"))
-}
 
 fn Forecast.shortages(self) -> List<List<Int>> {
   @terms.map(term => term.outcomes.map(outcome => outcome.without_book))
@@ -169,7 +165,7 @@ test "switching and spreading come to agree, even at one student a round" {
 fn forecast_for(written: [Sheet], today: Int) -> Forecast {
   [books, loans, damaged, terms, courses, enrollment] = written else panic("there are six files")
   files = school.Files { books, loans, damaged, terms, courses, enrollment }
-  Forecast.of(School.read(files), random_school.date(today))
+  forecast_on("{random_school.date(today)}", files)
 }
 
 fn Forecast.purchases_of(self, title: Int) -> List<List<Purchase>> {

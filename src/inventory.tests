@@ -1,12 +1,10 @@
 import random { Rng }
 import ./random_school { number_count, written_number }
+import ./samples
 
 fn read(books: Str, loans: Str = "", damaged: Str = "") -> Inventory {
-  Inventory.read(
-    Sheet { name: "books.csv", text: "title,edition,copies\n{books}" },
-    Sheet { name: "loans.csv", text: "title,edition,copy,due\n{loans}" },
-    Sheet { name: "damaged.csv", text: "title,edition,copy\n{damaged}" },
-  )
+  files = samples.files(books, courses: "", enrollment: "", loans: loans, damaged: damaged)
+  Inventory.read(files.books, files.loans, files.damaged)
 }
 
 fn complaint(books: Str, loans: Str = "", damaged: Str = "") -> Text {

@@ -15,6 +15,10 @@ fn with_example(scene: fn()) {
   })
 }
 
+fn write_school(files: [Sheet]) {
+  for sheet in files { write_file("school/{sheet.name}", sheet.text) }
+}
+
 test "the example school" with scenarios {
   with_example(() => {
     result = run_command("school --today 2027-06-15")
@@ -31,7 +35,7 @@ test "every line of a random school's report is right" (seed: u64) with scenario
   if each(false, true) { school = school.marked(edit rng) }
   files = school.files(edit rng)
   scenarios.run(main, autostart: false, () => {
-    for sheet in files { write_file("school/{sheet.name}", sheet.text) }
+    write_school(files)
     result = run_command("school --today {random_school.date(school.today)}")
     if school.terms.all(term => term.starts < school.today) {
       expect result.exit_code == 1 and result.stdout == ""
@@ -152,12 +156,8 @@ fn run_biology(
   books: Str = "Biology,5th,30",
   course: Str = "Biology,Biology,5th,",
 ) -> CommandResult {
-  write_file("school/books.csv", "title,edition,copies\n{books}\n")
-  write_file("school/loans.csv", "title,edition,copy,due\n{loans}\n")
-  write_file("school/damaged.csv", "title,edition,copy\n{damaged}\n")
-  write_file("school/terms.csv", "term,starts,ends\nFall,2027-09-01,2027-12-17\n")
-  write_file("school/courses.csv", "course,title,edition,also_accepts\n{course}\n")
-  write_file("school/enrollment.csv", "term,course,students\nFall,Biology,29\n")
+  files = samples.files(books, course, "Fall,Biology,29", loans, damaged, samples.one_term)
+  write_school(samples.sheets_of(files))
   run_command("school --today 2027-06-15")
 }
 
@@ -261,7 +261,7 @@ const bad_rows: List<(Text, Text)> = [
 
 fn expect_refusal(files: [Sheet], file: Str, line: Int) {
   scenarios.run(main, autostart: false, () => {
-    for sheet in files { write_file("school/{sheet.name}", sheet.text) }
+    write_school(files)
     result = run_command("school --today 2027-06-15")
     expect result.exit_code == 1 and result.stdout == ""
     expect result.stderr.starts_with("textbooks: {file}, line {line}: ")

@@ -20,6 +20,8 @@ pub fn SmallCourse.demand(self) -> Demand {
   Demand { students: u32(@students), required: @required, also_accepts }
 }
 
+pub fn tiny_or_huge(edit rng: Rng) -> u32 { u32(rng.below(3) * 2_000_000_000 + rng.below(3)) }
+
 // Accepts about half of the first `count` editions.
 pub fn random_accepts(edit rng: Rng, count: Int) -> [Bool; 4] {
   var accepts = [false; 4]

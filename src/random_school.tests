@@ -174,7 +174,7 @@ pub fn RandomSchool.files(self, edit rng: Rng) -> List<sheets.Sheet> {
     has_through,
     has_replaced_by,
   )
-  [files.books, files.loans, files.damaged, files.terms, files.courses, files.enrollment]
+  samples.sheets_of(files)
 }
 
 fn book_cells(edit rng: Rng, title: Int, edition: Int) -> Text {

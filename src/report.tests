@@ -1,9 +1,4 @@
-import ./samples
-
-fn report_on(today: Str, files: school.Files) -> Text {
-  read = School.read(files)
-  render(read, Forecast.of(read, Date.read(today) else panic("not a date")))
-}
+import ./samples { report_on }
 
 test "a report has each term's shortage, its causes and its order" {
   files = samples.files(
@@ -514,7 +509,7 @@ test "a replacement that is also short itself has one row in the order" {
     books: "",
     courses: "Algebra I,Algebra,2nd,3rd\nHonors Algebra,Algebra,3rd,\nBiology,Biology,4th,5th\nPhysics,Physics,1st,",
     enrollment: "Fall,Algebra I,25\nFall,Honors Algebra,14\nFall,Biology,30\nFall,Physics,10",
-    terms: "Fall,2027-09-01,2027-12-17",
+    terms: samples.one_term,
   )
   files.books.text = "title,replaced_by,edition,copies\n"
     + "Algebra, 3RD ,2nd,20\nAlgebra,,3rd,10\nBiology,5th,4th,30\nBiology,,5th,0\nPhysics,,1st,8"
@@ -561,7 +556,7 @@ test "two editions with the same replacement make one row in the order" {
     books: "Algebra,3rd,2,\nAlgebra,1st,10,3rd\nAlgebra,2nd,10,3rd",
     courses: "Algebra I,Algebra,1st,3rd\nAlgebra Review,Algebra,2nd,3rd",
     enrollment: "Fall,Algebra I,15\nFall,Algebra Review,15",
-    terms: "Fall,2027-09-01,2027-12-17",
+    terms: samples.one_term,
     has_replaced_by: true,
   )
   expect report_on("2027-06-15", files) == """

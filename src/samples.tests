@@ -1,6 +1,11 @@
-// Builds a school's files from the rows that a test cares about.
-import ./school { Files }
+// Builds a school's files from the rows that a test cares about, and forecasts them.
+import time { Date }
+import ./forecast { Forecast }
+import ./report
+import ./school { Files, School }
 import ./sheets { Sheet }
+
+pub const one_term = "Fall,2027-09-01,2027-12-17"
 
 const two_terms = "Fall,2027-09-01,2027-12-17\nSpring,2028-01-10,2028-05-26"
 
@@ -32,4 +37,16 @@ pub fn files(
     courses: Sheet { name: "courses.csv", text: "course,title,edition,also_accepts\n{courses}" },
     enrollment: Sheet { name: "enrollment.csv", text: "{columns}\n{enrollment}" },
   }
+}
+
+pub fn sheets_of(files: Files) -> List<Sheet> {
+  [files.books, files.loans, files.damaged, files.terms, files.courses, files.enrollment]
+}
+
+pub fn forecast_on(today: Str, files: Files) -> Forecast {
+  Forecast.of(School.read(files), Date.read(today) else panic("not a date"))
+}
+
+pub fn report_on(today: Str, files: Files) -> Text {
+  report.render(School.read(files), forecast_on(today, files))
 }

@@ -1,5 +1,5 @@
 import random
-import ./model { Few, SmallCourses }
+import ./model { Few, SmallCourses, tiny_or_huge }
 
 fn course(students: u32, required: Size, take also_accepts: List<Size> = []) -> Demand {
   Demand { students, required, also_accepts }
@@ -136,5 +136,3 @@ test "many editions, with tiny and huge numbers mixed, are shared at once" (seed
 
   expect share_out(stock, demands).shortage() == least_shortage(stock, demands)
 }
-
-fn tiny_or_huge(edit rng: random.Rng) -> u32 { u32(rng.below(3) * 2_000_000_000 + rng.below(3)) }
