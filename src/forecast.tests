@@ -1,16 +1,8 @@
 import random
 import ./model { Few, SmallCourses }
 import ./random_school { RandomSchool }
-import ./samples { forecast_on }
+import ./samples { forecast_on, ordered, shortages }
 import ./sheets { Sheet }
-
-fn Forecast.shortages(self) -> List<List<Int>> {
-  @terms.map(term => term.outcomes.map(outcome => outcome.without_book))
-}
-
-fn Forecast.ordered(self) -> List<Int> {
-  @terms.map(term => term.purchases.sum(each => each.copies))
-}
 
 test "a loan that misses one term counts toward the next" {
   files = samples.files(
@@ -20,8 +12,8 @@ test "a loan that misses one term counts toward the next" {
     loans: "Art,1st,a,2027-09-01",
   )
   forecast = forecast_on("2027-06-15", files)
-  expect forecast.shortages() == [[1], [0]]
-  expect forecast.ordered() == [1, 0]
+  expect shortages(forecast) == [[1], [0]]
+  expect ordered(forecast) == [1, 0]
 }
 
 test "another title's copies are no help, and courses keep their order" {
@@ -30,14 +22,14 @@ test "another title's copies are no help, and courses keep their order" {
     "Drawing,Art,1st,\nSums,Math,1st,",
     "Fall,Sums,5\nFall,Drawing,5",
   )
-  expect forecast_on("2027-06-15", files).shortages() == [[3, 0], []]
+  expect shortages(forecast_on("2027-06-15", files)) == [[3, 0], []]
 }
 
 test "a term is forecast until its first day is over" {
   files = samples.files("Art,1st,2", "Drawing,Art,1st,", "Fall,Drawing,9\nSpring,Drawing,3")
-  expect forecast_on("2027-09-01", files).shortages() == [[7], [1]]
-  expect forecast_on("2027-09-02", files).shortages() == [[1]]
-  expect forecast_on("2027-09-02", files).ordered() == [1]
+  expect shortages(forecast_on("2027-09-01", files)) == [[7], [1]]
+  expect shortages(forecast_on("2027-09-02", files)) == [[1]]
+  expect ordered(forecast_on("2027-09-02", files)) == [1]
 }
 
 // The forecast is made on 2027-06-15, for terms that start on 2027-09-01 and 2028-01-10.
@@ -104,62 +96,6 @@ test "from the files on, it matches a model that counts copies one by one" (
     restocked = List.filled_by(stock.size, edition => Size(stock[edition] + bought[edition]))
     expect model.unavoidable_shortage(restocked, courses) == 0
   }
-}
-
-test "a continuing class counts in each of its terms" {
-  files = samples.files("Art,1st,2", "Drawing,Art,1st,", "Fall,Drawing,5,Spring", has_through: true)
-  expect forecast_on("2027-06-15", files).shortages() == [[3], [3]]
-}
-
-test "the copies that a switch frees are spread fairly" {
-  files = samples.files(
-    "Art,1st,6\nArt,2nd,10",
-    "Drawing,Art,2nd,1st\nPainting,Art,2nd,\nPottery,Art,2nd,",
-    "Fall,Drawing,10,Spring\nSpring,Painting,20,\nSpring,Pottery,10,",
-    has_through: true,
-  )
-  expect forecast_on("2027-06-15", files).shortages() == [[0], [0, 16, 8]]
-}
-
-// Fairly spread, the fall's shortages would be 5, 5, 0 and 0, and Painting would be short in
-// spring.
-test "easing a later term comes before spreading an earlier one fairly" {
-  files = samples.files(
-    "Art,1st,10\nArt,2nd,10",
-    "Drawing,Art,2nd,1st\nPainting,Art,2nd,\nPottery,Art,1st,\nWeaving,Art,1st,",
-    "Fall,Drawing,10,Spring\nFall,Painting,10,\nFall,Pottery,6,\nFall,Weaving,4,\nSpring,Painting,10,",
-    has_through: true,
-  )
-  expect forecast_on("2027-06-15", files).shortages() == [[5, 0, 3, 2], [0, 0]]
-}
-
-test "a class takes a substitute to spare a continuing class that starts later" {
-  scale = each(1, 100_000_000)
-  files = samples.files(
-    "Art,1st,{4 * scale}\nArt,2nd,{10 * scale}",
-    "Drawing,Art,2nd,1st\nPainting,Art,2nd,",
-    "Fall,Drawing,{10 * scale},Winter\nWinter,Painting,{10 * scale},Spring",
-    terms: samples.three_terms,
-    has_through: true,
-  )
-  forecast = forecast_on("2027-06-15", files)
-  expect forecast.shortages() == [[0], [0, 6 * scale], [0]]
-  expect forecast.ordered() == [0, 6 * scale, 0]
-}
-
-// Sketching's one student is always first in line for a 2nd edition, so each time the spring is
-// spread, there's one more that Drawing can save a substitute with.
-test "switching and spreading come to agree, even at one student a round" {
-  many = each(100, 1_000_000_000)
-  files = samples.files(
-    "Art,1st,{3 * many}\nArt,2nd,{2 * many}",
-    "Drawing,Art,2nd,1st\nPottery,Art,2nd,1st\nSketching,Art,2nd,1st\nPainting,Art,2nd,\nWeaving,Art,1st,",
-    "Fall,Drawing,{many},Spring\nFall,Pottery,{3 * many},\nSpring,Sketching,1,\n"
-      + "Spring,Painting,{4 * many},\nSpring,Weaving,{4 * many},",
-    terms: samples.three_terms,
-    has_through: true,
-  )
-  expect forecast_on("2027-06-15", files).shortages() == [[0, 0], [0], [0, 0, 3 * many + 1, many]]
 }
 
 fn forecast_for(written: [Sheet], today: Int) -> Forecast {

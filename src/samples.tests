@@ -39,6 +39,17 @@ pub fn files(
   }
 }
 
+// A school with three terms, whose enrollment has the column `through`.
+pub fn year_of(
+  books: Str,
+  courses: Str,
+  enrollment: Str,
+  loans: Str = "",
+  damaged: Str = "",
+) -> Files {
+  files(books, courses, enrollment, loans, damaged, three_terms, has_through: true)
+}
+
 pub fn sheets_of(files: Files) -> List<Sheet> {
   [files.books, files.loans, files.damaged, files.terms, files.courses, files.enrollment]
 }
@@ -49,4 +60,14 @@ pub fn forecast_on(today: Str, files: Files) -> Forecast {
 
 pub fn report_on(today: Str, files: Files) -> Text {
   report.render(School.read(files), forecast_on(today, files))
+}
+
+// The students without a book, by term and then course.
+pub fn shortages(forecast: Forecast) -> List<List<Int>> {
+  forecast.terms.map(term => term.outcomes.map(outcome => outcome.without_book))
+}
+
+// The copies that are ordered under each term.
+pub fn ordered(forecast: Forecast) -> List<Int> {
+  forecast.terms.map(term => term.purchases.sum(each => each.copies))
 }
