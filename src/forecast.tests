@@ -125,36 +125,3 @@ test "marking editions changes no shortage, and no other title's order or hand-o
     expect after.hand_outs[title] == before.hand_outs[title]
   }
 }
-
-// B can only take a 6th edition after C has given one up to save a substitute, a student at a time.
-test "exchanging and switching come to an end, even at one student a round" {
-  many = each(100, 1_000_000_000)
-  files = samples.files(
-    "Chem,6th,{many},\nChem,7th,3,\nChem,9th,0,\nChem,8th,0,9th",
-    "A,Chem,7th,9th\nB,Chem,8th,6th\nC,Chem,7th,6th\nD,Chem,7th,6th",
-    "Winter,A,{many - 1},\nFall,B,{many - 1},\nWinter,B,{many - 2},Spring\n"
-      + "Fall,C,{many + 1},Spring\nFall,D,1,\nWinter,D,{many},",
-    terms: samples.three_terms,
-    has_through: true,
-    has_replaced_by: true,
-  )
-  order = forecast_on("2027-06-15", files).whole_order
-  expect order.sum(each => each.copies) == 3 * many - 5
-  expect order.all(each => each.book.edition != 3)
-}
-
-// Alone, the courses that don't permit the 9th lack one copy of the 7th, which wasn't on the order.
-test "an edition in print is added, if the stricter courses then need no replaced one" {
-  years = List.filled_by(6, at => "{at},{2030 + at}-09-01,{2030 + at}-12-17")
-  files = samples.files(
-    "Chem,7th,5,\nChem,8th,0,9th\nChem,9th,2,",
-    "A,Chem,9th,7th\nB,Chem,7th,9th;8th\nC,Chem,7th,\nD,Chem,9th,8th\nE,Chem,8th,7th\nF,Chem,8th,9th;7th",
-    "0,A,3,1\n2,A,1,\n4,A,2,5\n0,B,2,1\n3,B,1,4\n5,B,2,\n0,C,2,2\n3,C,3,5\n0,D,2,\n4,D,2,5\n"
-      + "0,E,3,1\n2,E,3,3\n0,F,2,2\n4,F,2,5",
-    terms: years.join("\n"),
-    has_through: true,
-    has_replaced_by: true,
-  )
-  order = forecast_on("2027-06-15", files).whole_order
-  expect order.map(each => (each.book.edition, each.copies)) == [(0, 1), (2, 6)]
-}

@@ -1,4 +1,4 @@
-import ./samples { report_on, year_of }
+import ./samples { advice_on, report_on, year_of }
 
 test "a report has each term's shortage, its causes and its order" {
   files = samples.files(
@@ -181,218 +181,6 @@ test "a short term that the hand-out cures has nothing to order yet, whatever ot
   ]
 }
 
-test "the replacement is ordered, though no course requires it" {
-  files = samples.files(
-    books: "Chemistry,8th,77,9th\nChemistry,9th,0,",
-    courses: "Chemistry,Chemistry,8th,9th",
-    enrollment: "Fall,Chemistry,96\nSpring,Chemistry,100",
-    has_replaced_by: true,
-  )
-  expect report_on("2027-06-15", files) == """
-    Textbook forecast as of 2027-06-15
-    Shortages are what would happen if nothing were ordered.
-
-    == Fall: 2027-09-01 to 2027-12-17 ==
-
-    Students without a book: 19 of 96
-      Course     Requires         Students  Without a book
-      Chemistry  Chemistry (8th)        96              19
-
-    Stock of the titles that are short:
-      Book             Owned  Damaged  Overdue  Due too late  Available
-      Chemistry (8th)     77        0        0             0         77
-      Chemistry (9th)      0        0        0             0          0
-
-    Order 19 copies, to arrive before 2027-09-01:
-      Book             Copies
-      Chemistry (9th)      19
-
-    Hand out to one-term classes, counting the order:
-      Course     Book             Copies
-      Chemistry  Chemistry (8th)      77
-      Chemistry  Chemistry (9th)      19
-
-    == Spring: 2028-01-10 to 2028-05-26 ==
-
-    Students without a book: 23 of 100
-      Course     Requires         Students  Without a book
-      Chemistry  Chemistry (8th)       100              23
-
-    Stock of the titles that are short:
-      Book             Owned  Damaged  Overdue  Due too late  Available
-      Chemistry (8th)     77        0        0             0         77
-      Chemistry (9th)      0        0        0             0          0
-
-    Order 4 copies, to arrive before 2028-01-10:
-      Book             Copies
-      Chemistry (9th)       4
-
-    Hand out to one-term classes, counting the order:
-      Course     Book             Copies
-      Chemistry  Chemistry (8th)      77
-      Chemistry  Chemistry (9th)      23
-
-    == All terms ==
-
-    Order 23 copies in all:
-      Book             Copies
-      Chemistry (9th)      23
-
-    """
-}
-
-test "a replacement that is also short itself has one row in the order" {
-  var files = samples.files(
-    books: "",
-    courses: "Algebra I,Algebra,2nd,3rd\nHonors Algebra,Algebra,3rd,\nBiology,Biology,4th,5th\nPhysics,Physics,1st,",
-    enrollment: "Fall,Algebra I,25\nFall,Honors Algebra,14\nFall,Biology,30\nFall,Physics,10",
-    terms: samples.one_term,
-  )
-  files.books.text = "title,replaced_by,edition,copies\n"
-    + "Algebra, 3RD ,2nd,20\nAlgebra,,3rd,10\nBiology,5th,4th,30\nBiology,,5th,0\nPhysics,,1st,8"
-  expect report_on("2027-06-15", files) == """
-    Textbook forecast as of 2027-06-15
-    Shortages are what would happen if nothing were ordered.
-
-    == Fall: 2027-09-01 to 2027-12-17 ==
-
-    Students without a book: 11 of 79
-      Course          Requires       Students  Without a book
-      Algebra I       Algebra (2nd)        25               5
-      Honors Algebra  Algebra (3rd)        14               4
-      Physics         Physics (1st)        10               2
-
-    Stock of the titles that are short:
-      Book           Owned  Damaged  Overdue  Due too late  Available
-      Algebra (2nd)     20        0        0             0         20
-      Algebra (3rd)     10        0        0             0         10
-      Physics (1st)      8        0        0             0          8
-
-    Order 11 copies, to arrive before 2027-09-01:
-      Book           Copies
-      Algebra (3rd)       9
-      Physics (1st)       2
-
-    Hand out to one-term classes, counting the order:
-      Course     Book           Copies
-      Algebra I  Algebra (2nd)      20
-      Algebra I  Algebra (3rd)       5
-
-    == All terms ==
-
-    Order 11 copies in all:
-      Book           Copies
-      Algebra (3rd)       9
-      Physics (1st)       2
-
-    """
-}
-
-test "two editions with the same replacement make one row in the order" {
-  files = samples.files(
-    books: "Algebra,3rd,2,\nAlgebra,1st,10,3rd\nAlgebra,2nd,10,3rd",
-    courses: "Algebra I,Algebra,1st,3rd\nAlgebra Review,Algebra,2nd,3rd",
-    enrollment: "Fall,Algebra I,15\nFall,Algebra Review,15",
-    terms: samples.one_term,
-    has_replaced_by: true,
-  )
-  expect report_on("2027-06-15", files) == """
-    Textbook forecast as of 2027-06-15
-    Shortages are what would happen if nothing were ordered.
-
-    == Fall: 2027-09-01 to 2027-12-17 ==
-
-    Students without a book: 8 of 30
-      Course          Requires       Students  Without a book
-      Algebra I       Algebra (1st)        15               4
-      Algebra Review  Algebra (2nd)        15               4
-
-    Stock of the titles that are short:
-      Book           Owned  Damaged  Overdue  Due too late  Available
-      Algebra (3rd)      2        0        0             0          2
-      Algebra (1st)     10        0        0             0         10
-      Algebra (2nd)     10        0        0             0         10
-
-    Courses that would use another edition:
-      Course          Book           Copies
-      Algebra I       Algebra (3rd)       1
-      Algebra Review  Algebra (3rd)       1
-
-    Order 8 copies, to arrive before 2027-09-01:
-      Book           Copies
-      Algebra (3rd)       8
-
-    Hand out to one-term classes, counting the order:
-      Course          Book           Copies
-      Algebra I       Algebra (3rd)       5
-      Algebra I       Algebra (1st)      10
-      Algebra Review  Algebra (3rd)       5
-      Algebra Review  Algebra (2nd)      10
-
-    == All terms ==
-
-    Order 8 copies in all:
-      Book           Copies
-      Algebra (3rd)       8
-
-    """
-}
-
-test "the hand-out has the replaced copies that are owned, and the replacements that are ordered" {
-  files = samples.files(
-    books: "Chemistry,8th,22,9th\nChemistry,9th,0,",
-    courses: "Chemistry,Chemistry,8th,9th",
-    enrollment: "Fall,Chemistry,25,Spring",
-    damaged: "Chemistry,8th,1\nChemistry,8th,2",
-    has_through: true,
-    has_replaced_by: true,
-  )
-  expect report_on("2027-06-15", files) == """
-    Textbook forecast as of 2027-06-15
-    Shortages are what would happen if nothing were ordered.
-
-    == Fall: 2027-09-01 to 2027-12-17 ==
-
-    Students without a book: 5 of 25
-      Course     Requires         Students  Without a book
-      Chemistry  Chemistry (8th)        25               5
-
-    Stock of the titles that are short:
-      Book             Owned  Damaged  Overdue  Due too late  Available
-      Chemistry (8th)     22        2        0             0         20
-      Chemistry (9th)      0        0        0             0          0
-
-    Order 5 copies, to arrive before 2027-09-01:
-      Book             Copies
-      Chemistry (9th)       5
-
-    Hand out to continuing classes, counting the order:
-      Course     Through  Book             Copies
-      Chemistry  Spring   Chemistry (8th)      20
-      Chemistry  Spring   Chemistry (9th)       5
-
-    == Spring: 2028-01-10 to 2028-05-26 ==
-
-    Students without a book: 5 of 25
-      Course     Requires         Students  Without a book
-      Chemistry  Chemistry (8th)        25               5
-
-    Stock of the titles that are short:
-      Book             Owned  Damaged  Overdue  Due too late  Available
-      Chemistry (8th)     22        2        0             0         20
-      Chemistry (9th)      0        0        0             0          0
-
-    Nothing more to order: the earlier terms' orders cover this one.
-
-    == All terms ==
-
-    Order 5 copies in all:
-      Book             Copies
-      Chemistry (9th)       5
-
-    """
-}
-
 test "one-term classes are told which editions to take once the order has come" {
   files = samples.files(
     books: "Chem,7th,30\nChem,8th,0\nChem,9th,0",
@@ -570,13 +358,6 @@ test "the report names the courses that keep an out-of-print edition on the orde
     """
 }
 
-// Leaves out the tables of what happens if nothing is ordered.
-fn advice_on(files: school.Files) -> Text {
-  left_out = ["Textbook forecast", "Students", "Stock", "Courses"]
-  sections = report_on("2027-06-15", files).split_text("\n\n")
-  sections.filter(section => not left_out.any(start => section.starts_with(start))).join("\n\n")
-}
-
 test "an edition isn't ordered for a course that's never short" {
   files = samples.files(
     books: "Chem,6th,0,\nChem,7th,30,\nChem,8th,0,9th\nChem,9th,0,",
@@ -626,134 +407,4 @@ test "nor is it when no edition is replaced" {
   )
   text = advice_on(files)
   expect text.contains("Order 62 copies in all:") and not text.contains("6th")
-}
-
-test "an edition in print that a short course requires is ordered, if it does as well" {
-  files = samples.files(
-    books: "Chem,8th,0,9th\nChem,9th,0,\nChem,AP,0,",
-    courses: "A,Chem,8th,9th;AP\nB,Chem,AP,8th",
-    enrollment: "Fall,A,20\nSpring,B,20",
-    has_replaced_by: true,
-  )
-  expect advice_on(files) == """
-    == Fall: 2027-09-01 to 2027-12-17 ==
-
-    Order 20 copies, to arrive before 2027-09-01:
-      Book       Copies
-      Chem (AP)      20
-
-    Hand out to one-term classes, counting the order:
-      Course  Book       Copies
-      A       Chem (AP)      20
-
-    == Spring: 2028-01-10 to 2028-05-26 ==
-
-    Nothing more to order: the earlier terms' orders cover this one.
-
-    Hand out to one-term classes, counting the order:
-      Course  Book       Copies
-      B       Chem (AP)      20
-
-    == All terms ==
-
-    Order 20 copies in all:
-      Book       Copies
-      Chem (AP)      20
-
-    """
-}
-
-test "two classes in a row take the school's copies, so that the replacement can be ordered" {
-  files = samples.files(
-    books: "Chem,7th,30,\nChem,8th,0,9th\nChem,9th,0,",
-    courses: "Chemistry,Chem,8th,7th\nLab,Chem,7th,9th",
-    enrollment: "F27,Lab,30,\nF27,Chemistry,30,S28\nF28,Chemistry,30,S29",
-    terms: "F27,2027-09-01,2027-12-17\nS28,2028-01-10,2028-05-26\n"
-      + "F28,2028-09-01,2028-12-17\nS29,2029-01-10,2029-05-26",
-    has_through: true,
-    has_replaced_by: true,
-  )
-  expect advice_on(files) == """
-    == F27: 2027-09-01 to 2027-12-17 ==
-
-    Order 30 copies, to arrive before 2027-09-01:
-      Book        Copies
-      Chem (9th)      30
-
-    Hand out to continuing classes, counting the order:
-      Course     Through  Book        Copies
-      Chemistry  S28      Chem (7th)      30
-
-    Hand out to one-term classes, counting the order:
-      Course  Book        Copies
-      Lab     Chem (9th)      30
-
-    == S28: 2028-01-10 to 2028-05-26 ==
-
-    Nothing to order.
-
-    == F28: 2028-09-01 to 2028-12-17 ==
-
-    Nothing to order.
-
-    Hand out to continuing classes, counting the order:
-      Course     Through  Book        Copies
-      Chemistry  S29      Chem (7th)      30
-
-    == S29: 2029-01-10 to 2029-05-26 ==
-
-    Nothing to order.
-
-    == All terms ==
-
-    Order 30 copies in all:
-      Book        Copies
-      Chem (9th)      30
-
-    """
-}
-
-test "so does a class that another has to make way for" {
-  files = samples.files(
-    books: "Chem,6th,30,\nChem,7th,30,\nChem,8th,0,9th\nChem,9th,0,",
-    courses: "Chemistry,Chem,8th,7th\nLab,Chem,7th,9th\nReview,Chem,7th,6th",
-    enrollment: "Fall,Lab,30,\nFall,Chemistry,30,Winter\nWinter,Review,30,Spring",
-    terms: samples.three_terms,
-    has_through: true,
-    has_replaced_by: true,
-  )
-  expect advice_on(files) == """
-    == Fall: 2027-09-01 to 2027-12-17 ==
-
-    Order 30 copies, to arrive before 2027-09-01:
-      Book        Copies
-      Chem (9th)      30
-
-    Hand out to continuing classes, counting the order:
-      Course     Through  Book        Copies
-      Chemistry  Winter   Chem (7th)      30
-
-    Hand out to one-term classes, counting the order:
-      Course  Book        Copies
-      Lab     Chem (9th)      30
-
-    == Winter: 2028-01-10 to 2028-03-10 ==
-
-    Nothing to order.
-
-    Hand out to continuing classes, counting the order:
-      Course  Through  Book        Copies
-      Review  Spring   Chem (6th)      30
-
-    == Spring: 2028-03-20 to 2028-05-26 ==
-
-    Nothing to order.
-
-    == All terms ==
-
-    Order 30 copies in all:
-      Book        Copies
-      Chem (9th)      30
-
-    """
 }

@@ -62,6 +62,13 @@ pub fn report_on(today: Str, files: Files) -> Text {
   report.render(School.read(files), forecast_on(today, files))
 }
 
+// Leaves out the tables of what happens if nothing is ordered.
+pub fn advice_on(files: Files) -> Text {
+  left_out = ["Textbook forecast", "Students", "Stock", "Courses"]
+  sections = report_on("2027-06-15", files).split_text("\n\n")
+  sections.filter(section => not left_out.any(start => section.starts_with(start))).join("\n\n")
+}
+
 // The students without a book, by term and then course.
 pub fn shortages(forecast: Forecast) -> List<List<Int>> {
   forecast.terms.map(term => term.outcomes.map(outcome => outcome.without_book))
