@@ -1,4 +1,5 @@
-import ./samples { advice_on, report_on, year_of }
+// The report's layout and wording. Which editions are chosen and ordered is tested in cases/.
+import ./samples { report_on, year_of }
 
 test "a report has each term's shortage, its causes and its order" {
   files = samples.files(
@@ -84,37 +85,6 @@ test "a report says what it leaves out" {
     """
 }
 
-test "the whole order adds up the terms'" {
-  files = samples.files("Art,1st,3", "Drawing,Art,1st,", "Fall,Drawing,4\nSpring,Drawing,6")
-  text = report_on("2027-06-15", files)
-  expect text.contains("Order 1 copy, to arrive before 2027-09-01:")
-  expect text.contains("Order 2 copies, to arrive before 2028-01-10:")
-  expect text.ends_with("Order 3 copies in all:\n  Book       Copies\n  Art (1st)       3\n")
-}
-
-test "the largest counts add up, and are written with commas" {
-  files = samples.files(
-    "Art,1st,1000",
-    "Drawing,Art,1st,\nPainting,Art,1st,",
-    "Fall,Drawing,4294967295\nFall,Painting,4294967295",
-  )
-  text = report_on("2027-06-15", files)
-  expect text.contains("Students without a book: 8,589,933,590 of 8,589,934,590\n")
-  expect text.contains("  Drawing   Art (1st)  4,294,967,295   4,294,966,795\n")
-  expect text.ends_with(
-    "Order 8,589,933,590 copies in all:\n  Book              Copies\n  Art (1st)  8,589,933,590\n"
-  )
-}
-
-test "a name can't send escapes to the terminal" {
-  files = samples.files(
-    "A\u{1b}[2J,1st,0",
-    "B\u{1b},A\u{1b}[2J,1st,\nC\u{1b},A\u{1b}[2J,1st,",
-    "Fall,B\u{1b},1",
-  )
-  expect not report_on("2027-06-15", files).contains("\u{1b}")
-}
-
 test "a class that's under way already has its books" {
   files = samples.files(
     books: "Biology,5th,62",
@@ -181,129 +151,12 @@ test "a short term that the hand-out cures has nothing to order yet, whatever ot
   ]
 }
 
-test "one-term classes are told which editions to take once the order has come" {
-  files = samples.files(
-    books: "Chem,7th,30\nChem,8th,0\nChem,9th,0",
-    courses: "A,Chem,8th,7th\nB,Chem,9th,7th\nC,Chem,9th,",
-    enrollment: "Fall,A,30\nFall,B,30\nSpring,C,30",
-  )
-  expect report_on("2027-06-15", files) == """
-    Textbook forecast as of 2027-06-15
-    Shortages are what would happen if nothing were ordered.
-
-    == Fall: 2027-09-01 to 2027-12-17 ==
-
-    Students without a book: 30 of 60
-      Course  Requires    Students  Without a book
-      A       Chem (8th)        30              15
-      B       Chem (9th)        30              15
-
-    Stock of the titles that are short:
-      Book        Owned  Damaged  Overdue  Due too late  Available
-      Chem (7th)     30        0        0             0         30
-      Chem (8th)      0        0        0             0          0
-      Chem (9th)      0        0        0             0          0
-
-    Courses that would use another edition:
-      Course  Book        Copies
-      A       Chem (7th)      15
-      B       Chem (7th)      15
-
-    Order 30 copies, to arrive before 2027-09-01:
-      Book        Copies
-      Chem (9th)      30
-
-    Hand out to one-term classes, counting the order:
-      Course  Book        Copies
-      A       Chem (7th)      30
-      B       Chem (9th)      30
-
-    == Spring: 2028-01-10 to 2028-05-26 ==
-
-    Students without a book: 30 of 30
-      Course  Requires    Students  Without a book
-      C       Chem (9th)        30              30
-
-    Stock of the titles that are short:
-      Book        Owned  Damaged  Overdue  Due too late  Available
-      Chem (7th)     30        0        0             0         30
-      Chem (8th)      0        0        0             0          0
-      Chem (9th)      0        0        0             0          0
-
-    Nothing more to order: the earlier terms' orders cover this one.
-
-    == All terms ==
-
-    Order 30 copies in all:
-      Book        Copies
-      Chem (9th)      30
-
-    """
-}
-
-test "their hand-out has only the titles that are ordered, even if that's for a later term" {
-  files = samples.files(
-    books: "Algebra,2nd,20\nAlgebra,3rd,30\nBiology,4th,10\nBiology,5th,10",
-    courses: "Biology,Biology,5th,4th\nRefresher,Algebra,3rd,2nd\nAlgebra I,Algebra,3rd,2nd\n"
-      + "Honors,Algebra,3rd,",
-    enrollment: "Fall,Biology,15,\nFall,Algebra I,10,Spring\nFall,Honors,5,\nFall,Refresher,8,\n"
-      + "Spring,Honors,15,\nSpring,Refresher,31,",
-    has_through: true,
-  )
-  expect report_on("2027-06-15", files) == """
-    Textbook forecast as of 2027-06-15
-    Shortages are what would happen if nothing were ordered.
-
-    == Fall: 2027-09-01 to 2027-12-17 ==
-
-    Students without a book: 0 of 38
-
-    Courses that would use another edition:
-      Course   Book           Copies
-      Biology  Biology (4th)       5
-
-    Nothing to order.
-
-    Hand out to continuing classes, counting the order:
-      Course     Through  Book           Copies
-      Algebra I  Spring   Algebra (3rd)      10
-
-    Hand out to one-term classes, counting the order:
-      Course     Book           Copies
-      Refresher  Algebra (3rd)       8
-
-    == Spring: 2028-01-10 to 2028-05-26 ==
-
-    Students without a book: 6 of 56
-      Course     Requires       Students  Without a book
-      Refresher  Algebra (3rd)        31               4
-      Honors     Algebra (3rd)        15               2
-
-    Stock of the titles that are short:
-      Book           Owned  Damaged  Overdue  Due too late  Available
-      Algebra (2nd)     20        0        0             0         20
-      Algebra (3rd)     30        0        0             0         30
-
-    Courses that would use another edition:
-      Course     Book           Copies
-      Refresher  Algebra (2nd)      20
-
-    Order 6 copies, to arrive before 2028-01-10:
-      Book           Copies
-      Algebra (3rd)       6
-
-    Hand out to one-term classes, counting the order:
-      Course     Book           Copies
-      Refresher  Algebra (2nd)      20
-      Refresher  Algebra (3rd)      11
-
-    == All terms ==
-
-    Order 6 copies in all:
-      Book           Copies
-      Algebra (3rd)       6
-
-    """
+test "the whole order adds up the terms'" {
+  files = samples.files("Art,1st,3", "Drawing,Art,1st,", "Fall,Drawing,4\nSpring,Drawing,6")
+  text = report_on("2027-06-15", files)
+  expect text.contains("Order 1 copy, to arrive before 2027-09-01:")
+  expect text.contains("Order 2 copies, to arrive before 2028-01-10:")
+  expect text.ends_with("Order 3 copies in all:\n  Book       Copies\n  Art (1st)       3\n")
 }
 
 test "the report names the courses that keep an out-of-print edition on the order" {
@@ -358,53 +211,25 @@ test "the report names the courses that keep an out-of-print edition on the orde
     """
 }
 
-test "an edition isn't ordered for a course that's never short" {
+test "the largest counts add up, and are written with commas" {
   files = samples.files(
-    books: "Chem,6th,0,\nChem,7th,30,\nChem,8th,0,9th\nChem,9th,0,",
-    courses: "Honors,Chem,8th,9th\nReview,Chem,6th,7th\nChemistry,Chem,9th,7th",
-    enrollment: "Fall,Chemistry,60\nSpring,Honors,60\nSpring,Review,6\nSpring,Chemistry,26",
-    has_replaced_by: true,
+    "Art,1st,1000",
+    "Drawing,Art,1st,\nPainting,Art,1st,",
+    "Fall,Drawing,4294967295\nFall,Painting,4294967295",
   )
-  expect advice_on(files) == """
-    == Fall: 2027-09-01 to 2027-12-17 ==
-
-    Order 30 copies, to arrive before 2027-09-01:
-      Book        Copies
-      Chem (9th)      30
-
-    Hand out to one-term classes, counting the order:
-      Course     Book        Copies
-      Chemistry  Chem (7th)      30
-      Chemistry  Chem (9th)      30
-
-    == Spring: 2028-01-10 to 2028-05-26 ==
-
-    Order 32 copies, to arrive before 2028-01-10:
-      Book        Copies
-      Chem (9th)      32
-
-    Hand out to one-term classes, counting the order:
-      Course     Book        Copies
-      Honors     Chem (9th)      60
-      Review     Chem (7th)       6
-      Chemistry  Chem (7th)      24
-      Chemistry  Chem (9th)       2
-
-    == All terms ==
-
-    Order 62 copies in all:
-      Book        Copies
-      Chem (9th)      62
-
-    """
+  text = report_on("2027-06-15", files)
+  expect text.contains("Students without a book: 8,589,933,590 of 8,589,934,590\n")
+  expect text.contains("  Drawing   Art (1st)  4,294,967,295   4,294,966,795\n")
+  expect text.ends_with(
+    "Order 8,589,933,590 copies in all:\n  Book              Copies\n  Art (1st)  8,589,933,590\n"
+  )
 }
 
-test "nor is it when no edition is replaced" {
+test "a name can't send escapes to the terminal" {
   files = samples.files(
-    books: "Chem,6th,0\nChem,7th,30\nChem,8th,0\nChem,9th,0",
-    courses: "Honors,Chem,9th,8th\nReview,Chem,6th,7th\nChemistry,Chem,8th,7th",
-    enrollment: "Fall,Chemistry,60\nSpring,Honors,60\nSpring,Review,6\nSpring,Chemistry,26",
+    "A\u{1b}[2J,1st,0",
+    "B\u{1b},A\u{1b}[2J,1st,\nC\u{1b},A\u{1b}[2J,1st,",
+    "Fall,B\u{1b},1",
   )
-  text = advice_on(files)
-  expect text.contains("Order 62 copies in all:") and not text.contains("6th")
+  expect not report_on("2027-06-15", files).contains("\u{1b}")
 }
