@@ -32,9 +32,7 @@ test "a random year's plans keep all the rules" (seed: u64) {
   for _ in 0..10 { expect_right_plans(Year.random(edit rng)) }
 }
 
-test "they keep them with replaced editions, which change only the order and the hand-out" (
-  seed: u64,
-) {
+test "replaced editions break no rule, and change only a year's order and hand-out" (seed: u64) {
   var rng = random.new(seed)
   for _ in 0..10 {
     var year = Year.random(edit rng)

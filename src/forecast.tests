@@ -63,7 +63,7 @@ fn files_of(copies: [OneCopy], courses: [model.SmallCourse], spring: [Few]) -> s
   samples.files(books, listed, enrollment, loans, damaged)
 }
 
-test "from the files on, it matches a model that counts copies one by one" (
+test "from the files on, a forecast matches a model that counts copies one by one" (
   copies: List<OneCopy>,
   fall: SmallCourses,
   spring: [Few; 6],

@@ -1,6 +1,6 @@
 import ./inventory { BookId }
 
-test "the check notices a missing copy, a spare one and an edition that isn't permitted" {
+test "a hand-out is incomplete with a missing copy, a spare one or an edition that isn't permitted" {
   class = Class { first: 0, last: 1, students: 5 }
   requires = BookId { title: 0, edition: 0 }
   courses = [Course { name: "Drawing", requires, also_accepts: [1], classes: [class] }]

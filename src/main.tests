@@ -19,7 +19,9 @@ fn write_school(files: [Sheet]) {
   for sheet in files { write_file("school/{sheet.name}", sheet.text) }
 }
 
-test "the example school" with scenarios {
+// Whole reports.
+
+test "the example school has its shortages and its order" with scenarios {
   with_example(() => {
     result = run_command("school --today 2027-06-15")
     expect result.exit_code == 0 and result.stderr == ""
@@ -46,6 +48,8 @@ test "every line of a random school's report is right" (seed: u64) with scenario
   })
 }
 
+// The date.
+
 test "without --today, the date is the clock's" with scenarios {
   with_example(() => {
     write_file(
@@ -66,88 +70,16 @@ test "today's date is the local one" with scenarios {
   })
 }
 
-test "a mistake in a file is all that's printed" with scenarios {
+test "it's an error if every term has begun" with scenarios {
   with_example(() => {
-    write_file("school/enrollment.csv", "term,course,students\nFall 2027,Latin,5")
-    expect run_command("school --today 2027-06-15") == CommandResult {
+    expect run_command("school --today 2028-01-11") == CommandResult {
       exit_code: 1,
-      stderr: "textbooks: enrollment.csv, line 2: Latin isn't in courses.csv\n",
+      stderr: "textbooks: terms.csv has no term that starts on or after 2028-01-11. Add one, or use --today\n",
     }
   })
 }
 
-test "a mistake in the column through stops the forecast at its line" with scenarios {
-  (rows, message) = each(
-    ("Fall,Biology,30,Sprng", "line 2: Sprng isn't in terms.csv"),
-    ("Spring,Biology,30,Fall", "line 2: a class can't start in Spring and end in Fall"),
-    ("Winter,Biology,28,\nFall,Biology,30,Spring", "line 3: Biology is listed twice for Winter"),
-  )
-  with_example(() => {
-    write_file("school/terms.csv", "term,starts,ends\n{samples.three_terms}")
-    write_file("school/enrollment.csv", "term,course,students,through\n{rows}")
-    expect run_command("school --today 2027-06-15")
-      == CommandResult { exit_code: 1, stderr: "textbooks: enrollment.csv, {message}\n" }
-  })
-}
-
-test "a mistake in the column replaced_by stops the forecast at its line" with scenarios {
-  unlisted = "isn't in books.csv. If the school has none, list it with 0 copies"
-  replaced = "is itself replaced. Name the edition that's in print"
-  (rows, message) = each(
-    ("Chemistry,8th,77,10th\nChemistry,9th,0,", "line 2: Chemistry (10th) {unlisted}"),
-    ("Physics,9th,0,\nChemistry,8th,77,9th", "line 3: Chemistry (9th) {unlisted}"),
-    (
-      "Chemistry,8th,77,9th\nChemistry,9th,0,10th\nChemistry,10th,0,",
-      "line 2: Chemistry (9th) {replaced}",
-    ),
-    (
-      "Chemistry,10th,0,\nChemistry,9th,0,10th\nChemistry,8th,77,9TH",
-      "line 4: Chemistry (9TH) {replaced}",
-    ),
-    ("Chemistry,8th,77,9th\nChemistry,9th,0,8th", "line 2: Chemistry (9th) {replaced}"),
-    ("Chemistry,8th,77,8th", "line 2: Chemistry (8th) {replaced}"),
-  )
-  with_example(() => {
-    write_file("school/books.csv", "title,edition,copies,replaced_by\n{rows}")
-    expect run_command("school --today 2027-06-15")
-      == CommandResult { exit_code: 1, stderr: "textbooks: books.csv, {message}\n" }
-  })
-}
-
-test "a comma in a cell isn't hidden by a spare last column" with scenarios {
-  (name, text) = each(
-    ("enrollment.csv", "term,course,students,\nFall 2027,Biology,1,600"),
-    ("courses.csv", "course,title,edition,also_accepts,\nBiology,Biology,5th,5th,4th"),
-  )
-  with_example(() => {
-    write_file("school/{name}", text)
-    expect run_command("school --today 2027-06-15") == CommandResult {
-      exit_code: 1,
-      stderr: "textbooks: {name}, line 2: a cell is in a column with no name. Look for a stray comma, or name the column\n",
-    }
-  })
-}
-
-test "under a named extra column, 1,600 is 1 student in room 600" with scenarios {
-  with_example(() => {
-    write_file("school/enrollment.csv", "term,course,students,room\nFall 2027,Biology,1,600")
-    result = run_command("school --today 2027-06-15")
-    expect result.exit_code == 0 and result.stdout.contains("Students without a book: 0 of 1\n")
-  })
-}
-
-test "ditto marks in a column of notes don't hide a damaged copy" with scenarios {
-  with_example(() => {
-    write_file(
-      "school/damaged.csv",
-      "title,edition,copy,notes\nBiology,5th,B-1,wet\nBiology,5th,B-2,\"\nBiology,5th,B-3,\"\n",
-    )
-    expect run_command("school --today 2027-06-15") == CommandResult {
-      exit_code: 1,
-      stderr: "textbooks: damaged.csv, line 3: a quote here takes in the next row. Remove it, or put the cell on one line\n",
-    }
-  })
-}
+// Copy numbers.
 
 // A fall course of 29 needs Biology, of which the school owns 30. This runs inside a scenario.
 fn run_biology(
@@ -243,6 +175,91 @@ test "an edition's leading zeros still count" with scenarios {
   })
 }
 
+// Mistakes in the files.
+
+test "a mistake in a file is all that's printed" with scenarios {
+  with_example(() => {
+    write_file("school/enrollment.csv", "term,course,students\nFall 2027,Latin,5")
+    expect run_command("school --today 2027-06-15") == CommandResult {
+      exit_code: 1,
+      stderr: "textbooks: enrollment.csv, line 2: Latin isn't in courses.csv\n",
+    }
+  })
+}
+
+test "a mistake in the column through stops the forecast at its line" with scenarios {
+  (rows, message) = each(
+    ("Fall,Biology,30,Sprng", "line 2: Sprng isn't in terms.csv"),
+    ("Spring,Biology,30,Fall", "line 2: a class can't start in Spring and end in Fall"),
+    ("Winter,Biology,28,\nFall,Biology,30,Spring", "line 3: Biology is listed twice for Winter"),
+  )
+  with_example(() => {
+    write_file("school/terms.csv", "term,starts,ends\n{samples.three_terms}")
+    write_file("school/enrollment.csv", "term,course,students,through\n{rows}")
+    expect run_command("school --today 2027-06-15")
+      == CommandResult { exit_code: 1, stderr: "textbooks: enrollment.csv, {message}\n" }
+  })
+}
+
+test "a mistake in the column replaced_by stops the forecast at its line" with scenarios {
+  unlisted = "isn't in books.csv. If the school has none, list it with 0 copies"
+  replaced = "is itself replaced. Name the edition that's in print"
+  (rows, message) = each(
+    ("Chemistry,8th,77,10th\nChemistry,9th,0,", "line 2: Chemistry (10th) {unlisted}"),
+    ("Physics,9th,0,\nChemistry,8th,77,9th", "line 3: Chemistry (9th) {unlisted}"),
+    (
+      "Chemistry,8th,77,9th\nChemistry,9th,0,10th\nChemistry,10th,0,",
+      "line 2: Chemistry (9th) {replaced}",
+    ),
+    (
+      "Chemistry,10th,0,\nChemistry,9th,0,10th\nChemistry,8th,77,9TH",
+      "line 4: Chemistry (9TH) {replaced}",
+    ),
+    ("Chemistry,8th,77,9th\nChemistry,9th,0,8th", "line 2: Chemistry (9th) {replaced}"),
+    ("Chemistry,8th,77,8th", "line 2: Chemistry (8th) {replaced}"),
+  )
+  with_example(() => {
+    write_file("school/books.csv", "title,edition,copies,replaced_by\n{rows}")
+    expect run_command("school --today 2027-06-15")
+      == CommandResult { exit_code: 1, stderr: "textbooks: books.csv, {message}\n" }
+  })
+}
+
+test "a comma in a cell isn't hidden by a spare last column" with scenarios {
+  (name, text) = each(
+    ("enrollment.csv", "term,course,students,\nFall 2027,Biology,1,600"),
+    ("courses.csv", "course,title,edition,also_accepts,\nBiology,Biology,5th,5th,4th"),
+  )
+  with_example(() => {
+    write_file("school/{name}", text)
+    expect run_command("school --today 2027-06-15") == CommandResult {
+      exit_code: 1,
+      stderr: "textbooks: {name}, line 2: a cell is in a column with no name. Look for a stray comma, or name the column\n",
+    }
+  })
+}
+
+test "under a named extra column, 1,600 is 1 student in room 600" with scenarios {
+  with_example(() => {
+    write_file("school/enrollment.csv", "term,course,students,room\nFall 2027,Biology,1,600")
+    result = run_command("school --today 2027-06-15")
+    expect result.exit_code == 0 and result.stdout.contains("Students without a book: 0 of 1\n")
+  })
+}
+
+test "ditto marks in a column of notes don't hide a damaged copy" with scenarios {
+  with_example(() => {
+    write_file(
+      "school/damaged.csv",
+      "title,edition,copy,notes\nBiology,5th,B-1,wet\nBiology,5th,B-2,\"\nBiology,5th,B-3,\"\n",
+    )
+    expect run_command("school --today 2027-06-15") == CommandResult {
+      exit_code: 1,
+      stderr: "textbooks: damaged.csv, line 3: a quote here takes in the next row. Remove it, or put the cell on one line\n",
+    }
+  })
+}
+
 // Each row is a mistake in any random school, wherever it's put.
 const bad_rows: List<(Text, Text)> = [
   ("books.csv", "Math,2nd,many"),
@@ -280,7 +297,7 @@ test "a bad row anywhere stops the forecast, and its line is named" (seed: u64) 
   expect_refusal(files, name, at + 1)
 }
 
-test "so does any repeated row" (seed: u64) with scenarios {
+test "any repeated row stops the forecast, and its line is named" (seed: u64) with scenarios {
   var rng = random.new(seed)
   var files = RandomSchool(edit rng, may_continue: each(false, true)).files(edit rng)
   with_rows = files.filter(each => each.text.lines().size > 1)
@@ -292,14 +309,26 @@ test "so does any repeated row" (seed: u64) with scenarios {
   expect_refusal(files, chosen.name, lines.size + 1)
 }
 
-test "it's an error if every term has begun" with scenarios {
+// Changes one byte of one file, or cuts the file off there.
+test "a damaged file gets a report or a message" (file: u8, position: u16, new_byte: u8?)
+    with scenarios {
+  (name, original) = example[Int(file) % example.size]
+  var bytes = copy original
+  index = Int(position) % bytes.size
+  if new_byte is some(byte) { bytes[index] = byte } else { bytes.truncate(index) }
   with_example(() => {
-    expect run_command("school --today 2028-01-11") == CommandResult {
-      exit_code: 1,
-      stderr: "textbooks: terms.csv has no term that starts on or after 2028-01-11. Add one, or use --today\n",
+    write_file("school/{name}", bytes)
+    result = run_command("school --today 2027-06-15")
+    if result.exit_code == 0 {
+      expect result.stdout.contains("== All terms ==")
+    } else {
+      expect result.exit_code == if bytes.utf8() is none { 2 } else { 1 }
+      expect result.stdout == "" and result.stderr.starts_with("textbooks: ")
     }
   })
 }
+
+// Options, missing files and lost output.
 
 test "a missing file or a bad option exits with 2" with scenarios {
   with_example(() => {
@@ -319,24 +348,5 @@ test "a reader that goes away ends the tool with 141" with scenarios {
     process = start_command("school --today 2027-06-15")
     process.close_output()
     expect process.wait_for_exit(1m) == 141
-  })
-}
-
-// Changes one byte of one file, or cuts the file off there.
-test "a damaged file gets a report or a message" (file: u8, position: u16, new_byte: u8?)
-    with scenarios {
-  (name, original) = example[Int(file) % example.size]
-  var bytes = copy original
-  index = Int(position) % bytes.size
-  if new_byte is some(byte) { bytes[index] = byte } else { bytes.truncate(index) }
-  with_example(() => {
-    write_file("school/{name}", bytes)
-    result = run_command("school --today 2027-06-15")
-    if result.exit_code == 0 {
-      expect result.stdout.contains("== All terms ==")
-    } else {
-      expect result.exit_code == if bytes.utf8() is none { 2 } else { 1 }
-      expect result.stdout == "" and result.stderr.starts_with("textbooks: ")
-    }
   })
 }

@@ -134,7 +134,7 @@ test "a larger order isn't placed to avoid a replaced edition" {
 }
 
 // Edition 0 is exchanged for its replacement, 1, and for 3, which is all that it takes.
-test "nor is one placed because an earlier exchange left copies to spare" {
+test "the order doesn't grow because an earlier exchange left copies to spare" {
   demands: List<List<Demand>> = [
     [Demand { students: 9, required: 0, also_accepts: [3] }],
     [Demand { students: 9, required: 1, also_accepts: [2] }],

@@ -17,7 +17,7 @@ test "a class may gain copies later, and keeps them even if others go short" {
   expect plan.terms.map(term => term.given) == [[[20], [20]], [[24], [16]], [[24], [16]]]
 }
 
-test "the check notices a class that loses a copy" {
+test "the check on kept copies notices a class that loses one" {
   plan = plan_beside(40, [30, 20])
   expect not are_kept(plan.allocations(plan.pinned_needs()).reversed(), plan.classes)
 }

@@ -49,7 +49,10 @@ test "the largest numbers are shared at once" {
   expect books.given == [[2_147_483_647, 1], [2_147_483_648, 0], [0, 0]]
 }
 
-test "it's the same as handing out one book at a time" (stock: [Few; 4], courses: SmallCourses) {
+test "sharing in bulk is the same as handing out one book at a time" (
+  stock: [Few; 4],
+  courses: SmallCourses,
+) {
   books = share_out(model.sizes(stock), courses.map(each => each.demand()))
   expect books.given.map(row => row.sum()) == model.fair_shares(model.sizes(stock), courses)
 }
@@ -60,7 +63,7 @@ test "kept copies count as served" {
   expect share_out([20], [year_long, course(50, 0)]).given == [[0], [20]]
 }
 
-test "and that's the same as one book at a time too" (
+test "with kept copies, sharing in bulk is the same as one book at a time" (
   stock: [Few; 4],
   courses: SmallCourses,
   kept: [Few; 6],
@@ -99,7 +102,7 @@ test "as few students as possible have a substitute" (stock: [Few; 4], courses: 
 }
 
 // Generated schools seldom make courses switch, so these have about as many copies as students.
-test "and that holds when copies are tight" (seed: u64) {
+test "as few students as possible have a substitute when copies are tight" (seed: u64) {
   var rng = random.new(seed)
   for _ in 0..10 {
     courses = List.filled_by(5, _ => model.SmallCourse {

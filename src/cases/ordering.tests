@@ -4,6 +4,16 @@ import ../samples { advice_on, report_on }
 
 test "an edition isn't ordered for a course that's never short" {
   files = samples.files(
+    books: "Chem,6th,0\nChem,7th,30\nChem,8th,0\nChem,9th,0",
+    courses: "Honors,Chem,9th,8th\nReview,Chem,6th,7th\nChemistry,Chem,8th,7th",
+    enrollment: "Fall,Chemistry,60\nSpring,Honors,60\nSpring,Review,6\nSpring,Chemistry,26",
+  )
+  text = advice_on(files)
+  expect text.contains("Order 62 copies in all:") and not text.contains("6th")
+}
+
+test "with a replaced edition, none is ordered for a course that's never short" {
+  files = samples.files(
     books: "Chem,6th,0,\nChem,7th,30,\nChem,8th,0,9th\nChem,9th,0,",
     courses: "Honors,Chem,8th,9th\nReview,Chem,6th,7th\nChemistry,Chem,9th,7th",
     enrollment: "Fall,Chemistry,60\nSpring,Honors,60\nSpring,Review,6\nSpring,Chemistry,26",
@@ -41,16 +51,6 @@ test "an edition isn't ordered for a course that's never short" {
       Chem (9th)      62
 
     """
-}
-
-test "nor is it when no edition is replaced" {
-  files = samples.files(
-    books: "Chem,6th,0\nChem,7th,30\nChem,8th,0\nChem,9th,0",
-    courses: "Honors,Chem,9th,8th\nReview,Chem,6th,7th\nChemistry,Chem,8th,7th",
-    enrollment: "Fall,Chemistry,60\nSpring,Honors,60\nSpring,Review,6\nSpring,Chemistry,26",
-  )
-  text = advice_on(files)
-  expect text.contains("Order 62 copies in all:") and not text.contains("6th")
 }
 
 test "one-term classes are told which editions to take once the order has come" {
@@ -113,7 +113,7 @@ test "one-term classes are told which editions to take once the order has come" 
     """
 }
 
-test "their hand-out has only the titles that are ordered, even if that's for a later term" {
+test "the one-term hand-out has only the titles that are ordered, even for a later term" {
   files = samples.files(
     books: "Algebra,2nd,20\nAlgebra,3rd,30\nBiology,4th,10\nBiology,5th,10",
     courses: "Biology,Biology,5th,4th\nRefresher,Algebra,3rd,2nd\nAlgebra I,Algebra,3rd,2nd\n"

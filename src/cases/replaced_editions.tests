@@ -213,7 +213,7 @@ test "the hand-out has the replaced copies that are owned, and the replacements 
     """
 }
 
-test "an edition in print that a short course requires is ordered, if it does as well" {
+test "an edition in print that a short course requires is ordered, if that saves a replaced one" {
   files = samples.files(
     books: "Chem,8th,0,9th\nChem,9th,0,\nChem,AP,0,",
     courses: "A,Chem,8th,9th;AP\nB,Chem,AP,8th",
@@ -298,7 +298,7 @@ test "two classes in a row take the school's copies, so that the replacement can
     """
 }
 
-test "so does a class that another has to make way for" {
+test "one class makes way for another, so that the replacement can be ordered" {
   files = samples.files(
     books: "Chem,6th,30,\nChem,7th,30,\nChem,8th,0,9th\nChem,9th,0,",
     courses: "Chemistry,Chem,8th,7th\nLab,Chem,7th,9th\nReview,Chem,7th,6th",
