@@ -31,6 +31,44 @@ test "the example school has its shortages and its order" with scenarios {
   })
 }
 
+test "a spreadsheet's export is read with its own columns, case and line endings" with scenarios {
+  var files = samples.files("", "", "", terms: samples.one_term)
+  files.books.text = "\u{feff}Copies,Title,Edition,Shelf\r\n400,\"Art, Volume 1\",2nd,B4\r\n,,,\r\n"
+  files.courses.text =
+    ",Course,Title,Edition,Also Accepts\r\n1,Drawing,\"ART, VOLUME 1\", 2nd ,\r\n"
+  files.enrollment.text = "students,course,term\r\n\r\n1600,drawing,FALL\r\n"
+  scenarios.run(main, autostart: false, () => {
+    write_school(samples.sheets_of(files))
+    result = run_command("school --today 2027-06-15")
+    expect result.exit_code == 0
+    expect result.stdout == """
+      Textbook forecast as of 2027-06-15
+      Shortages are what would happen if nothing were ordered.
+
+      == Fall: 2027-09-01 to 2027-12-17 ==
+
+      Students without a book: 1,200 of 1,600
+        Course   Requires             Students  Without a book
+        Drawing  Art, Volume 1 (2nd)     1,600           1,200
+
+      Stock of the titles that are short:
+        Book                 Owned  Damaged  Overdue  Due too late  Available
+        Art, Volume 1 (2nd)    400        0        0             0        400
+
+      Order 1,200 copies, to arrive before 2027-09-01:
+        Book                 Copies
+        Art, Volume 1 (2nd)   1,200
+
+      == All terms ==
+
+      Order 1,200 copies in all:
+        Book                 Copies
+        Art, Volume 1 (2nd)   1,200
+
+      """
+  })
+}
+
 test "every line of a random school's report is right" (seed: u64) with scenarios {
   var rng = random.new(seed)
   var school = RandomSchool(edit rng, may_continue: each(false, true))
@@ -175,6 +213,41 @@ test "an edition's leading zeros still count" with scenarios {
   })
 }
 
+test "a range is one copy, and a rounded barcode isn't the one that it came from" with scenarios {
+  scenarios.run(main, autostart: false, () => {
+    result = run_biology(
+      loans: "Biology,5th,31234500012345,2027-10-01",
+      damaged: "Biology,5th,1-10\nBiology,5th,3.12345E+13",
+    )
+    expect result.exit_code == 0
+    expect result.stdout == """
+      Textbook forecast as of 2027-06-15
+      Shortages are what would happen if nothing were ordered.
+
+      == Fall: 2027-09-01 to 2027-12-17 ==
+
+      Students without a book: 2 of 29
+        Course   Requires       Students  Without a book
+        Biology  Biology (5th)        29               2
+
+      Stock of the titles that are short:
+        Book           Owned  Damaged  Overdue  Due too late  Available
+        Biology (5th)     30        2        0             1         27
+
+      Order 2 copies, to arrive before 2027-09-01:
+        Book           Copies
+        Biology (5th)       2
+
+      == All terms ==
+
+      Order 2 copies in all:
+        Book           Copies
+        Biology (5th)       2
+
+      """
+  })
+}
+
 // Mistakes in the files.
 
 test "a mistake in a file is all that's printed" with scenarios {
@@ -184,6 +257,18 @@ test "a mistake in a file is all that's printed" with scenarios {
       exit_code: 1,
       stderr: "textbooks: enrollment.csv, line 2: Latin isn't in courses.csv\n",
     }
+  })
+}
+
+test "terms that share a day stop the forecast at the later one's line" with scenarios {
+  with_example(() => {
+    write_file(
+      "school/terms.csv",
+      "term,starts,ends\nFall,2027-09-01,2027-12-17\nWinter,2027-12-17,2028-03-10\n",
+    )
+    result = run_command("school --today 2027-06-15")
+    expect result.exit_code == 1 and result.stdout == ""
+    expect result.stderr.starts_with("textbooks: terms.csv, line 3: Winter overlaps Fall")
   })
 }
 
@@ -340,6 +425,17 @@ test "a missing file or a bad option exits with 2" with scenarios {
 
     expect run_command("school --today tomorrow").exit_code == 2
     expect run_command("").exit_code == 2
+  })
+}
+
+test "damaged.csv is needed, even if no copy is damaged" with scenarios {
+  scenarios.run(main, autostart: false, () => {
+    files = samples.files("Biology,5th,30", "Biology,Biology,5th,", "Fall,Biology,29")
+    write_school(samples.sheets_of(files).filter(sheet => sheet.name != "damaged.csv"))
+    expect run_command("school --today 2027-06-15") == CommandResult {
+      exit_code: 2,
+      stderr: "textbooks: \"school/damaged.csv\": no such file or folder\n",
+    }
   })
 }
 

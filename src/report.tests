@@ -60,6 +60,57 @@ test "a report has each term's shortage, its causes and its order" {
     """
 }
 
+test "the stock table counts the loans that are due on, or just before, a term's first day" {
+  files = samples.files(
+    books: "Biology,5th,30",
+    courses: "Biology,Biology,5th,",
+    enrollment: "Fall,Biology,28\nSpring,Biology,32",
+    loans: "Biology,5th,1,2027-08-31\nBiology,5th,2,2027-09-01\nBiology,5th,3,2028-01-10\n"
+      + "Biology,5th,4,2028-01-09\nBiology,5th,5,2027-05-01",
+    damaged: "Biology,5th,5",
+    terms: "Spring,2028-01-10,2028-05-26\nFall,2027-09-01,2027-12-17",
+  )
+  expect report_on("2027-09-01", files) == """
+    Textbook forecast as of 2027-09-01
+    Shortages are what would happen if nothing were ordered.
+
+    == Fall: 2027-09-01 to 2027-12-17 ==
+
+    Students without a book: 3 of 28
+      Course   Requires       Students  Without a book
+      Biology  Biology (5th)        28               3
+
+    Stock of the titles that are short:
+      Book           Owned  Damaged  Overdue  Due too late  Available
+      Biology (5th)     30        1        1             3         25
+
+    Order 3 copies, to arrive before 2027-09-01:
+      Book           Copies
+      Biology (5th)       3
+
+    == Spring: 2028-01-10 to 2028-05-26 ==
+
+    Students without a book: 5 of 32
+      Course   Requires       Students  Without a book
+      Biology  Biology (5th)        32               5
+
+    Stock of the titles that are short:
+      Book           Owned  Damaged  Overdue  Due too late  Available
+      Biology (5th)     30        1        1             1         27
+
+    Order 2 copies, to arrive before 2028-01-10:
+      Book           Copies
+      Biology (5th)       2
+
+    == All terms ==
+
+    Order 5 copies in all:
+      Book           Copies
+      Biology (5th)       5
+
+    """
+}
+
 test "a report says what it leaves out" {
   files = samples.files(
     "Art,1st,3",
@@ -207,6 +258,50 @@ test "the report names the courses that keep an out-of-print edition on the orde
 
     Chem (8th) is out of print, but Chemistry doesn't accept Chem (9th).
     Chem (8th) is out of print, but Applied doesn't accept Chem (9th).
+
+    """
+}
+
+test "a course that only accepts an out-of-print edition is named too" {
+  files = samples.files(
+    books: "Chem,7th,10,\nChem,8th,0,9th\nChem,9th,0,",
+    courses: "Review,Chem,7th,8th\nChemistry,Chem,8th,",
+    enrollment: "Fall,Chemistry,12\nFall,Review,10",
+    terms: samples.one_term,
+    has_replaced_by: true,
+  )
+  expect report_on("2027-06-15", files) == """
+    Textbook forecast as of 2027-06-15
+    Shortages are what would happen if nothing were ordered.
+
+    == Fall: 2027-09-01 to 2027-12-17 ==
+
+    Students without a book: 12 of 22
+      Course     Requires    Students  Without a book
+      Chemistry  Chem (8th)        12              12
+
+    Stock of the titles that are short:
+      Book        Owned  Damaged  Overdue  Due too late  Available
+      Chem (7th)     10        0        0             0         10
+      Chem (8th)      0        0        0             0          0
+      Chem (9th)      0        0        0             0          0
+
+    Order 12 copies, to arrive before 2027-09-01:
+      Book        Copies
+      Chem (8th)      12
+
+    Hand out to one-term classes, counting the order:
+      Course  Book        Copies
+      Review  Chem (7th)      10
+
+    == All terms ==
+
+    Order 12 copies in all:
+      Book        Copies
+      Chem (8th)      12
+
+    Chem (8th) is out of print, but Review doesn't accept Chem (9th).
+    Chem (8th) is out of print, but Chemistry doesn't accept Chem (9th).
 
     """
 }

@@ -53,6 +53,47 @@ test "with a replaced edition, none is ordered for a course that's never short" 
     """
 }
 
+test "a title isn't ordered if courses can make way for each other, though another title is" {
+  files = samples.files(
+    books: "Art,1st,5\nArt,2nd,5\nArt,3rd,5\nMusic,1st,3",
+    courses: "Drawing,Art,2nd,3rd\nPainting,Art,1st,2nd\nPottery,Art,1st,\n"
+      + "Choir,Music,1st,\nBand,Music,1st,",
+    enrollment: "Fall,Band,9\nFall,Choir,9\nFall,Pottery,5\nFall,Painting,5\nFall,Drawing,5",
+    terms: samples.one_term,
+  )
+  expect report_on("2027-06-15", files) == """
+    Textbook forecast as of 2027-06-15
+    Shortages are what would happen if nothing were ordered.
+
+    == Fall: 2027-09-01 to 2027-12-17 ==
+
+    Students without a book: 15 of 33
+      Course  Requires     Students  Without a book
+      Choir   Music (1st)         9               7
+      Band    Music (1st)         9               8
+
+    Stock of the titles that are short:
+      Book         Owned  Damaged  Overdue  Due too late  Available
+      Music (1st)      3        0        0             0          3
+
+    Courses that would use another edition:
+      Course    Book       Copies
+      Drawing   Art (3rd)       5
+      Painting  Art (2nd)       5
+
+    Order 15 copies, to arrive before 2027-09-01:
+      Book         Copies
+      Music (1st)      15
+
+    == All terms ==
+
+    Order 15 copies in all:
+      Book         Copies
+      Music (1st)      15
+
+    """
+}
+
 test "one-term classes are told which editions to take once the order has come" {
   files = samples.files(
     books: "Chem,7th,30\nChem,8th,0\nChem,9th,0",

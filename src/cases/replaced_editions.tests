@@ -359,6 +359,86 @@ test "an edition in print is added, if the stricter courses then need no replace
   expect order.map(each => (each.book.edition, each.copies)) == [(0, 1), (2, 6)]
 }
 
+test "marking an edition as replaced can make the order much larger" {
+  files = samples.files(
+    books: "Chem,7th,30,\nChem,8th,0,9th\nChem,9th,0,",
+    courses: "A,Chem,9th,7th\nB,Chem,8th,7th\nC,Chem,8th,9th",
+    enrollment: "Fall,A,30,Winter\nFall,B,30,\nWinter,C,30,",
+    terms: "Fall,2027-09-01,2027-12-17\nWinter,2028-01-10,2028-03-10",
+    has_through: true,
+    has_replaced_by: true,
+  )
+  expect report_on("2027-06-15", files) == """
+    Textbook forecast as of 2027-06-15
+    Shortages are what would happen if nothing were ordered.
+
+    == Fall: 2027-09-01 to 2027-12-17 ==
+
+    Students without a book: 30 of 60
+      Course  Requires    Students  Without a book
+      A       Chem (9th)        30              15
+      B       Chem (8th)        30              15
+
+    Stock of the titles that are short:
+      Book        Owned  Damaged  Overdue  Due too late  Available
+      Chem (7th)     30        0        0             0         30
+      Chem (8th)      0        0        0             0          0
+      Chem (9th)      0        0        0             0          0
+
+    Courses that would use another edition:
+      Course  Book        Copies
+      A       Chem (7th)      15
+      B       Chem (7th)      15
+
+    Order 30 copies, to arrive before 2027-09-01:
+      Book        Copies
+      Chem (9th)      30
+
+    Hand out to continuing classes, counting the order:
+      Course  Through  Book        Copies
+      A       Winter   Chem (9th)      30
+
+    Hand out to one-term classes, counting the order:
+      Course  Book        Copies
+      B       Chem (7th)      30
+
+    == Winter: 2028-01-10 to 2028-03-10 ==
+
+    Students without a book: 30 of 60
+      Course  Requires    Students  Without a book
+      C       Chem (8th)        30              30
+
+    Stock of the titles that are short:
+      Book        Owned  Damaged  Overdue  Due too late  Available
+      Chem (7th)     30        0        0             0         30
+      Chem (8th)      0        0        0             0          0
+      Chem (9th)      0        0        0             0          0
+
+    Courses that would use another edition:
+      Course  Book        Copies
+      A       Chem (7th)      30
+
+    Order 30 copies, to arrive before 2028-01-10:
+      Book        Copies
+      Chem (9th)      30
+
+    Hand out to one-term classes, counting the order:
+      Course  Book        Copies
+      C       Chem (9th)      30
+
+    == All terms ==
+
+    Order 60 copies in all:
+      Book        Copies
+      Chem (9th)      60
+
+    """
+
+  var unmarked = copy files
+  unmarked.books.text = "title,edition,copies\nChem,7th,30\nChem,8th,0\nChem,9th,0"
+  expect report_on("2027-06-15", unmarked).contains("Order 37 copies in all:")
+}
+
 // B can only take a 6th edition after C has given one up to save a substitute, a student at a time.
 test "exchanging and switching come to an end, even at one student a round" {
   many = each(100, 1_000_000_000)
