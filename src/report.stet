@@ -8,22 +8,14 @@ import ./inventory { BookId }
 import ./school { Course, School }
 
 pub fn render(school: School, forecast: Forecast) -> Text {
-  var sections = introduction(school, forecast)
+  var sections: List<Text> = [introduction(school, forecast)]
   handed = forecast.hand_outs.flat_map(rows => rows).sorted_by(row => row.course)
   var ordered_titles = Set<Size>()
   for at, term in forecast.terms {
-    sections.append(term_sections(school, term, forecast.today, ordered_titles))
-    for purchase in term.purchases { ordered_titles.add(purchase.book.title) }
+    advice = advice_for(term, short_titles(school, term), ordered_titles)
     starting = handed.filter(row => row.class.first == forecast.begun.size + at)
-    sections.push(
-      titled(
-        "Hand out to continuing classes, counting the order:",
-        hand_out_table(school, starting),
-      )
-    )
-    sections.push(
-      titled("Hand out to one-term classes, counting the order:", one_term_hand_out(school, term))
-    )
+    sections.append(term_sections(school, term, forecast.today, advice, starting))
+    for purchase in term.purchases { ordered_titles.add(purchase.book.title) }
   }
 
   sections.append(whole_order(school, forecast.whole_order))
@@ -31,7 +23,7 @@ pub fn render(school: School, forecast: Forecast) -> Text {
   sections.filter(section => not section.is_empty()).join("\n")
 }
 
-fn introduction(school: School, forecast: Forecast) -> List<Text> {
+fn introduction(school: School, forecast: Forecast) -> Text {
   var text = line("Textbook forecast as of {forecast.today}")
   text += line("Shortages are what would happen if nothing were ordered.")
   for term in forecast.begun {
@@ -49,41 +41,56 @@ fn introduction(school: School, forecast: Forecast) -> List<Text> {
     }
   }
 
-  [text]
+  text
 }
 
 fn courses_with_students(forecast: Forecast) -> Set<Size> {
   Set.of(forecast.terms.flat_map(term => term.outcomes.map(outcome => outcome.course)))
 }
 
-// `ordered_titles` has those that are ordered under an earlier term.
+// What the clerk has to do about a term's order.
+type Advice = order(copies: Int) | earlier_orders_cover | hand_out_covers | nobody_is_short
+
+// `short` has the term's short titles, and `ordered_earlier` those that an earlier term orders.
+fn advice_for(term: TermForecast, short: Set<Size>, ordered_earlier: Set<Size>) -> Advice {
+  copies = term.purchases.sum(purchase => purchase.copies)
+  if copies > 0 { return :order(copies) }
+  if short.is_empty() { return :nobody_is_short }
+  if ordered_earlier.has_any(short) { :earlier_orders_cover } else { :hand_out_covers }
+}
+
+fn Advice.wording(self, term_start: Date) -> Text {
+  match self {
+    :order(copies) => "Order {count_copies(copies)}, to arrive before {term_start}:"
+    :earlier_orders_cover => "Nothing more to order: the earlier terms' orders cover this one."
+    :hand_out_covers => "Nothing to order yet: following the hand-out covers this term."
+    :nobody_is_short => "Nothing to order."
+  }
+}
+
+// `starting` has the rows of the continuing classes that start in this term.
 fn term_sections(
   school: School,
   forecast: TermForecast,
   today: Date,
-  ordered_titles: Set<Size>,
+  advice: Advice,
+  starting: [HandOut],
 ) -> List<Text> {
   term = forecast.term
   students = forecast.outcomes.sum(outcome => outcome.students)
   short = forecast.outcomes.sum(outcome => outcome.without_book)
-  ordered = forecast.purchases.sum(purchase => purchase.copies)
-  advice = if ordered > 0 {
-    "Order {count_copies(ordered)}, to arrive before {term.starts}:"
-  } else if ordered_titles.has_any(short_titles(school, forecast)) {
-    "Nothing more to order: the earlier terms' orders cover this one."
-  } else if short > 0 {
-    "Nothing to order yet: following the hand-out covers this term."
-  } else {
-    "Nothing to order."
-  }
-
   [
     line("== {term.name}: {term.starts} to {term.ends} =="),
     line("Students without a book: {short.with_commas()} of {students.with_commas()}")
       + short_courses(school, forecast),
     titled("Stock of the titles that are short:", short_stock(school, forecast, today)),
     titled("Courses that would use another edition:", substitutes(school, forecast)),
-    line(advice) + purchase_table(school, forecast.purchases),
+    line(advice.wording(term.starts)) + purchase_table(school, forecast.purchases),
+    titled("Hand out to continuing classes, counting the order:", hand_out_table(school, starting)),
+    titled(
+      "Hand out to one-term classes, counting the order:",
+      one_term_hand_out(school, forecast),
+    ),
   ]
 }
 
