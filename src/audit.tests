@@ -307,7 +307,7 @@ fn Page.expect_delivery(
 ) {
   advice = @lines.pop_front()
   deliveries = @read_order(school)
-  @expect_hand_out(school, term)
+  @expect_continuing_hand_out(school, term)
   @expect_one_term_hand_out(school, term)
 
   lacking = List.filled_by(bought.size, title => @short_with(school, title, term, bought[title]))
@@ -329,7 +329,7 @@ fn Page.expect_delivery(
   }
 }
 
-fn Page.expect_hand_out(edit self, school: RandomSchool, term: Int) {
+fn Page.expect_continuing_hand_out(edit self, school: RandomSchool, term: Int) {
   has_heading = @has_line("Hand out to continuing classes, counting the order:")
   var rows = @read_table("Course|Through|Book|Copies")
   expect has_heading == (rows.size > 0)

@@ -7,9 +7,9 @@ import ./switches
 import ./trail { Trail }
 
 pub data Outlook {
-  unordered: List<Allocation>,  // by term, if nothing is ordered
-  order: List<Size>,            // by edition
-  hand_out: List<List<Int>>,    // by class and then edition, counting the order
+  unordered: List<Allocation>,           // by term, if nothing is ordered
+  order: List<Size>,                     // by edition
+  continuing_hand_out: List<List<Int>>,  // by class and then edition, counting the order
 }
 
 // `needs` has only the one-term classes' students, and `replaced_by` is by edition.
@@ -26,7 +26,7 @@ pub fn Outlook.of(needs: [Need], classes: [Continuing], replaced_by: [Size?]) ->
   Outlook {
     unordered: books,
     order: ordered.order(),
-    hand_out: classes.map(class => ordered.terms[class.first].given[class.course]),
+    continuing_hand_out: classes.map(class => ordered.terms[class.first].given[class.course]),
   }
 }
 

@@ -8,7 +8,7 @@ import ./year_model { Year }
 fn deliveries(year: Year, outlook: Outlook) -> List<List<Size>> {
   var needs = year.needs()
   for at, class in year.classes {
-    for required, copies in outlook.hand_out[at] {
+    for required, copies in outlook.continuing_hand_out[at] {
       for term in class.first..=class.last {
         needs[term].demands.push(Demand { students: u32(copies), required })
       }
@@ -24,7 +24,7 @@ fn expect_right_plans(year: Year) {
   year.expect_right_sharing(given)
   year.expect_fair(given)
   year.expect_no_better_edition(given)
-  year.expect_right_order(given, outlook.hand_out, deliveries(year, outlook))
+  year.expect_right_order(given, outlook.continuing_hand_out, deliveries(year, outlook))
 }
 
 test "a random year's plans keep all the rules" (seed: u64) {
@@ -153,7 +153,7 @@ test "a title that's shown as short stays so, and is ordered, even if an exchang
 test "a continuing class takes the replacement, to leave the owned copies to a stricter course" {
   year = two_terms([[10, 0], [10, 0]], [(0, [1], 10, none), (0, [], 0, 6)])
   outlook = Outlook.of(year.needs(), year.classes, [1, none])
-  expect outlook.order == [0, 6] and outlook.hand_out == [[4, 6]]
+  expect outlook.order == [0, 6] and outlook.continuing_hand_out == [[4, 6]]
 }
 
 test "two huge classes trade editions through one idle copy at once" {

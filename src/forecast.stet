@@ -5,7 +5,7 @@ import time { Date }
 import ./allocation { Allocation, Demand }
 import ./calendar { Term }
 import ./continuing { Outlook }
-import ./hand_out { HandOut }
+import ./continuing_hand_out { ContinuingRow }
 import ./inventory { BookId }
 import ./orders { Need }
 import ./school { School }
@@ -19,9 +19,9 @@ pub data Purchase { book: BookId, copies: Int }
 
 pub data TermForecast {
   term: Term,
-  outcomes: List<Outcome>,    // if nothing is ordered
-  purchases: List<Purchase>,  // on top of the earlier terms'
-  with_order: List<Outcome>,  // of the one-term classes whose titles are on the whole order
+  outcomes: List<Outcome>,           // if nothing is ordered
+  purchases: List<Purchase>,         // on top of the earlier terms'
+  one_term_hand_out: List<Outcome>,  // of the one-term classes whose titles are on the whole order
 }
 
 pub data Forecast {
@@ -29,7 +29,7 @@ pub data Forecast {
   begun: List<Term>,
   terms: List<TermForecast>,
   whole_order: List<Purchase>,
-  hand_outs: List<List<HandOut>>,  // by title
+  continuing_hand_out: List<List<ContinuingRow>>,  // by title
 }
 
 // No course can use another title's copies, so each title is worked out alone. `courses` has the
@@ -38,7 +38,7 @@ pub data Forecast {
 data TitlePlan {
   courses: List<Size>,
   unordered: List<Allocation>,
-  handed: List<HandOut>,
+  handed: List<ContinuingRow>,
   needs: List<Need>,
   bought: List<List<Size>>,
 }
@@ -49,17 +49,22 @@ pub fn Forecast.of(school: School, today: Date) -> Forecast {
   claim every term in result.begun { term.starts < today }
   claim every each in result.terms { each.term.starts >= today }
 
-  // The hand-out has a permitted book for every continuing student.
-  claim result.hand_outs.size == school.inventory.titles.size
-  claim every title, handed in result.hand_outs {
-    hand_out.is_complete(handed, school.courses, courses_by_title(school)[title], result.begun.size)
+  // The continuing hand-out has a permitted book for every continuing student.
+  claim result.continuing_hand_out.size == school.inventory.titles.size
+  claim every title, handed in result.continuing_hand_out {
+    continuing_hand_out.is_complete(
+      handed,
+      school.courses,
+      courses_by_title(school)[title],
+      result.begun.size,
+    )
   }
 
-  // If the hand-out is followed, the order gives every student a book in every term, and has no
+  // If that hand-out is followed, the order gives every student a book in every term, and has no
   // copy that could be left off.
   claim every title in 0..school.inventory.titles.size {
     any needs: List<Need> {
-      are_needs(needs, school, today, title, result.begun.size, result.hand_outs[title])
+      are_needs(needs, school, today, title, result.begun.size, result.continuing_hand_out[title])
         and is_right_order(result, title, school.inventory.titles[title].editions.size, needs)
     }
   }
@@ -75,7 +80,7 @@ pub fn Forecast.of(school: School, today: Date) -> Forecast {
     term: terms[first + at],
     outcomes: outcomes_in(plans, at),
     purchases: purchases_between(plans, at, at + 1),
-    with_order: outcomes_with_order(plans, at),
+    one_term_hand_out: outcomes_with_order(plans, at),
   })
 
   whole_order = purchases_between(plans, 0, coming.size)
@@ -83,8 +88,14 @@ pub fn Forecast.of(school: School, today: Date) -> Forecast {
     panic("an edition is ordered for no short course")
   }
 
-  hand_outs = plans.map(plan => plan.handed)
-  forecast = Forecast { today, begun: copy terms[..first], terms: coming, whole_order, hand_outs }
+  forecast = Forecast {
+    today,
+    begun: copy terms[..first],
+    terms: coming,
+    whole_order,
+    continuing_hand_out: plans.map(plan => plan.handed),
+  }
+
   prove every title in 0..school.inventory.titles.size {
     are_needs(
       plans[title].needs,
@@ -92,7 +103,7 @@ pub fn Forecast.of(school: School, today: Date) -> Forecast {
       today,
       title,
       forecast.begun.size,
-      forecast.hand_outs[title],
+      forecast.continuing_hand_out[title],
     )
       and is_right_order(
         forecast,
@@ -120,7 +131,7 @@ spec fn are_needs(
   today: Date,
   title: Int,
   first: Int,
-  handed: [HandOut],
+  handed: [ContinuingRow],
 ) -> Bool {
   0 <= first
     and first + needs.size == school.calendar.terms.size
@@ -133,7 +144,7 @@ spec fn is_need(
   today: Date,
   title: Int,
   term: Int,
-  handed: [HandOut],
+  handed: [ContinuingRow],
 ) -> Bool {
   book = school.inventory.titles.get(title) else return false
   dates = school.calendar.terms.get(term) else return false
@@ -248,7 +259,12 @@ fn plan_titles(school: School, today: Date, first: Size) -> List<TitlePlan> {
   proved require first <= school.calendar.terms.size
   claim result.size == school.inventory.titles.size
   claim every title, plan in result {
-    hand_out.is_complete(plan.handed, school.courses, courses_by_title(school)[title], first)
+    continuing_hand_out.is_complete(
+      plan.handed,
+      school.courses,
+      courses_by_title(school)[title],
+      first,
+    )
       and are_needs(plan.needs, school, today, title, first, plan.handed)
       and orders.is_schedule(plan.bought, plan.needs, school.inventory.titles[title].editions.size)
   }
@@ -264,7 +280,7 @@ fn plan_titles(school: School, today: Date, first: Size) -> List<TitlePlan> {
 fn plan_title(school: School, today: Date, title: Size, courses: [Size], first: Size) -> TitlePlan {
   proved require first <= school.calendar.terms.size, title < school.inventory.titles.size
   proved require courses == courses_using(school.courses, title)
-  claim hand_out.is_complete(result.handed, school.courses, courses, first)
+  claim continuing_hand_out.is_complete(result.handed, school.courses, courses, first)
   claim are_needs(result.needs, school, today, title, first, result.handed)
   claim orders.is_schedule(
     result.bought,
@@ -275,16 +291,16 @@ fn plan_title(school: School, today: Date, title: Size, courses: [Size], first: 
   edition_count = school.inventory.titles[title].editions.size
   replaced_by = school.inventory.titles[title].editions.map(edition => edition.replaced_by)
   one_term = needs_from(school, today, title, courses, first, [])
-  classes = hand_out.classes_of(school.courses, courses, first)
+  classes = continuing_hand_out.classes_of(school.courses, courses, first)
   if classes.is_empty() {
     unordered = one_term.map(need => sharing.share_out(need.stock, need.demands))
     bought = orders.schedule(one_term, replaced_by, orders.wanted_in(unordered))
-    handed = hand_out.list(school.courses, courses, first, [])
+    handed = continuing_hand_out.list(school.courses, courses, first, [])
     return TitlePlan { courses, unordered, handed, needs: one_term, bought }
   }
 
   outlook = Outlook.of(one_term, classes, replaced_by)
-  handed = hand_out.list(school.courses, courses, first, outlook.hand_out)
+  handed = continuing_hand_out.list(school.courses, courses, first, outlook.continuing_hand_out)
   needs = needs_from(school, today, title, courses, first, handed)
   bought = orders.schedule_within(outlook.order, needs, edition_count)
   TitlePlan { courses, unordered: outlook.unordered, handed, needs, bought }
@@ -312,7 +328,7 @@ fn needs_from(
   title: Size,
   courses: [Size],
   first: Size,
-  handed: [HandOut],
+  handed: [ContinuingRow],
 ) -> List<Need> {
   proved require first <= school.calendar.terms.size
   proved require courses == courses_using(school.courses, title)
@@ -330,7 +346,7 @@ fn need_in(
   title: Size,
   courses: [Size],
   term: Size,
-  handed: [HandOut],
+  handed: [ContinuingRow],
 ) -> Need {
   claim if courses == courses_using(school.courses, title) {
     is_need(result, school, today, title, term, handed)

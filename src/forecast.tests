@@ -122,6 +122,6 @@ test "marking editions changes no shortage, and no other title's order or hand-o
   for title, editions in marked.replaced_by {
     if editions.any(newer => newer is not none) { continue }
     expect after.purchases_of(title) == before.purchases_of(title)
-    expect after.hand_outs[title] == before.hand_outs[title]
+    expect after.continuing_hand_out[title] == before.continuing_hand_out[title]
   }
 }

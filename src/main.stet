@@ -58,16 +58,16 @@ fn local_date() -> Date {
 fn run(options: Options) {
   records = read_school(options.folder.path())
   today = options.today else local_date()
-  outlook = Forecast.of(records, today)
+  forecast = Forecast.of(records, today)
 
   // An empty report would say that there's nothing to order.
-  if outlook.terms.is_empty() {
+  if forecast.terms.is_empty() {
     fail Failure.bad_input(
       "terms.csv has no term that starts on or after {today}. Add one, or use --today"
     )
   }
 
-  io.with_stdout(add => add(report.render(records, outlook))) catch e {
+  io.with_stdout(add => add(report.render(records, forecast))) catch e {
     fail Failure.output_lost("the report is incomplete: {e.text()}")
   }
 }

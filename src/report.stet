@@ -3,13 +3,13 @@ import printf
 import time { Date }
 import unicode { Align }
 import ./forecast { Forecast, Outcome, Purchase, TermForecast }
-import ./hand_out { HandOut }
+import ./continuing_hand_out { ContinuingRow }
 import ./inventory { BookId }
 import ./school { Course, School }
 
 pub fn render(school: School, forecast: Forecast) -> Text {
   var sections: List<Text> = [introduction(school, forecast)]
-  handed = forecast.hand_outs.flat_map(rows => rows).sorted_by(row => row.course)
+  handed = forecast.continuing_hand_out.flat_map(rows => rows).sorted_by(row => row.course)
   var ordered_titles = Set<Size>()
   for at, term in forecast.terms {
     advice = advice_for(term, short_titles(school, term), ordered_titles)
@@ -74,7 +74,7 @@ fn term_sections(
   forecast: TermForecast,
   today: Date,
   advice: Advice,
-  starting: [HandOut],
+  starting: [ContinuingRow],
 ) -> List<Text> {
   term = forecast.term
   students = forecast.outcomes.sum(outcome => outcome.students)
@@ -86,11 +86,11 @@ fn term_sections(
     titled("Stock of the titles that are short:", short_stock(school, forecast, today)),
     titled("Courses that would use another edition:", substitutes(school, forecast)),
     line(advice.wording(term.starts)) + purchase_table(school, forecast.purchases),
-    titled("Hand out to continuing classes, counting the order:", hand_out_table(school, starting)),
     titled(
-      "Hand out to one-term classes, counting the order:",
-      one_term_hand_out(school, forecast),
+      "Hand out to continuing classes, counting the order:",
+      continuing_table(school, starting),
     ),
+    titled("Hand out to one-term classes, counting the order:", one_term_table(school, forecast)),
   ]
 }
 
@@ -142,8 +142,8 @@ fn substitutes(school: School, forecast: TermForecast) -> Text {
   books_given(school, forecast.outcomes, (course, edition) => edition != course.requires.edition)
 }
 
-fn one_term_hand_out(school: School, forecast: TermForecast) -> Text {
-  books_given(school, forecast.with_order, (course, _) => not course.also_accepts.is_empty())
+fn one_term_table(school: School, forecast: TermForecast) -> Text {
+  books_given(school, forecast.one_term_hand_out, (course, _) => not course.also_accepts.is_empty())
 }
 
 // `is_listed` is asked about a course and one of its editions.
@@ -161,7 +161,7 @@ fn books_given(school: School, outcomes: [Outcome], is_listed: fn(Course, Size) 
   tabulate(["Course", "Book"], ["Copies"], rows)
 }
 
-fn hand_out_table(school: School, handed: [HandOut]) -> Text {
+fn continuing_table(school: School, handed: [ContinuingRow]) -> Text {
   rows = handed.map(row => {
     course = school.courses[row.course]
     book = BookId { title: course.requires.title, edition: row.edition }

@@ -8,6 +8,6 @@ test "a hand-out is incomplete with a missing copy, a spare one or an edition th
   expect rows.map(row => (row.edition, row.copies)) == [(0, 3), (1, 2)]
 
   (edition, copies) = each((1, 1), (1, 3), (2, 2))
-  rows[1] = HandOut { course: 0, class, edition, copies: u32(copies) }
+  rows[1] = ContinuingRow { course: 0, class, edition, copies: u32(copies) }
   expect not is_complete(rows, courses, [0], 0)
 }

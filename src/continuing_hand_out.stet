@@ -3,11 +3,11 @@ import ./allocation { Demand }
 import ./plan { Continuing }
 import ./school { Class, Course }
 
-// `course` is a position in `School.courses`.
-pub data HandOut { course: Size, class: Class, edition: Size, copies: u32 }
+// The copies of one edition that a class is handed. `course` is a position in `School.courses`.
+pub data ContinuingRow { course: Size, class: Class, edition: Size, copies: u32 }
 
 // Once they have their copies, these students can use no other edition.
-pub fn HandOut.demand(self) -> Demand { Demand { students: @copies, required: @edition } }
+pub fn ContinuingRow.demand(self) -> Demand { Demand { students: @copies, required: @edition } }
 
 // The continuing classes that haven't begun, of the courses at the positions `users`. They're
 // numbered as in a plan, whose terms start at `first`.
@@ -29,15 +29,20 @@ pub fn classes_of(courses: [Course], users: [Size], first: Size) -> List<Continu
 }
 
 // `copies` has a count of each edition for each of `classes_of`'s classes.
-pub fn list(courses: [Course], users: [Size], first: Size, copies: [List<Int>]) -> List<HandOut> {
+pub fn list(
+  courses: [Course],
+  users: [Size],
+  first: Size,
+  copies: [List<Int>],
+) -> List<ContinuingRow> {
   claim is_complete(result, courses, users, first)
 
-  var rows = List<HandOut>()
+  var rows = List<ContinuingRow>()
   for at, each in classes_of(courses, users, first) {
     class = Class { first: first + each.first, last: first + each.last, students: each.students }
     for edition, count in copies[at] {
       if count == 0 { continue }
-      rows.push(HandOut { course: users[each.course], class, edition, copies: u32(count) })
+      rows.push(ContinuingRow { course: users[each.course], class, edition, copies: u32(count) })
     }
   }
 
@@ -46,7 +51,7 @@ pub fn list(courses: [Course], users: [Size], first: Size, copies: [List<Int>]) 
 }
 
 // Each student of a continuing class that hasn't begun is handed one copy, of a permitted edition.
-pub fn is_complete(rows: [HandOut], courses: [Course], users: [Size], first: Int) -> Bool {
+pub fn is_complete(rows: [ContinuingRow], courses: [Course], users: [Size], first: Int) -> Bool {
   rows.all(row => users.has(row.course) and is_permitted(row, courses[row.course], first))
     and users.all(user => courses[user].classes.all(class => {
       class.first < first
@@ -55,13 +60,13 @@ pub fn is_complete(rows: [HandOut], courses: [Course], users: [Size], first: Int
     }))
 }
 
-fn is_permitted(row: HandOut, course: Course, first: Int) -> Bool {
+fn is_permitted(row: ContinuingRow, course: Course, first: Int) -> Bool {
   row.copies > 0
     and first <= row.class.first < row.class.last
     and course.classes.has(row.class)
     and (row.edition == course.requires.edition or course.also_accepts.has(row.edition))
 }
 
-fn copies_for(rows: [HandOut], course: Size, class: Class) -> Int {
+fn copies_for(rows: [ContinuingRow], course: Size, class: Class) -> Int {
   rows.sum(row => if row.course == course and row.class == class { Int(row.copies) } else { 0 })
 }
