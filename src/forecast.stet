@@ -1,5 +1,5 @@
 // Applies the rules to every title in every term that's still to come.
-part proofs/purchases
+part specs/needs, specs/order, proofs/purchases
 
 import time { Date }
 import ./allocation { Allocation, Demand }
@@ -123,91 +123,6 @@ pub fn Forecast.of(school: School, today: Date) -> Forecast {
   forecast
 }
 
-// For each term from `first` on, `needs` has the title's available copies, all its one-term classes
-// and then the copies that continuing classes have in that term.
-spec fn are_needs(
-  needs: [Need],
-  school: School,
-  today: Date,
-  title: Int,
-  first: Int,
-  handed: [ContinuingRow],
-) -> Bool {
-  0 <= first
-    and first + needs.size == school.calendar.terms.size
-    and every at, need in needs { is_need(need, school, today, title, first + at, handed) }
-}
-
-spec fn is_need(
-  need: Need,
-  school: School,
-  today: Date,
-  title: Int,
-  term: Int,
-  handed: [ContinuingRow],
-) -> Bool {
-  book = school.inventory.titles.get(title) else return false
-  dates = school.calendar.terms.get(term) else return false
-  courses = courses_using(school.courses, title)
-  held = handed.filter(row => row.class.first <= term <= row.class.last)
-  need.stock.size == book.editions.size
-    and (every at, edition in book.editions {
-      need.stock[at] == edition.available(today, dates.starts)
-    })
-    and need.demands.size == courses.size + held.size
-    and every at, demand in need.demands {
-      if at < courses.size {
-        school.courses.get(courses[at]) is some(course)
-          and demand.students == course.one_term_students(term)
-          and demand.required == course.requires.edition
-          and demand.also_accepts == course.also_accepts
-      } else {
-        row = held[at - courses.size]
-        demand.students == row.copies
-          and demand.required == row.edition
-          and demand.also_accepts.size == 0
-      }
-    }
-}
-
-spec fn courses_using(courses: [school.Course], title: Int) -> [Int] {
-  range_list(0, courses.size).filter(at => uses_title(courses, at, title))
-}
-
-spec fn uses_title(courses: [school.Course], at: Int, title: Int) -> Bool {
-  courses.get(at) is some(course) and course.requires.title == title
-}
-
-spec fn is_right_order(forecast: Forecast, title: Int, edition_count: Int, needs: [Need]) -> Bool {
-  whole =
-    range_list(0, edition_count).map(edition => copies_in(forecast.whole_order, title, edition))
-  needs.size == forecast.terms.size
-    and (every at, need in needs {
-      before = arrived(forecast.terms[..at], title, edition_count)
-      after = arrived(forecast.terms[..at + 1], title, edition_count)
-      orders.is_enough(after, need) and orders.is_needed_by(before, after, need)
-    })
-    and whole == arrived(forecast.terms, title, edition_count)
-    and orders.has_no_spare(whole, needs)
-}
-
-// The copies of each of a title's editions that are ordered under these terms.
-spec fn arrived(terms: [TermForecast], title: Int, edition_count: Int) -> [Int] {
-  range_list(0, edition_count).map(edition => copies_under(terms, title, edition))
-}
-
-spec fn copies_under(terms: [TermForecast], title: Int, edition: Int) -> Int {
-  terms.sum(term => copies_in(term.purchases, title, edition))
-}
-
-spec fn copies_in(purchases: [Purchase], title: Int, edition: Int) -> Int {
-  purchases.sum(each => if each.book.title == title and each.book.edition == edition {
-    each.copies
-  } else {
-    0
-  })
-}
-
 fn are_for_short_courses(purchases: [Purchase], terms: [TermForecast], school: School) -> Bool {
   claim if result {
     every each in purchases { is_for_short_course(each.book, terms, school) }
@@ -226,33 +141,6 @@ fn are_for_short_courses(purchases: [Purchase], terms: [TermForecast], school: S
   }
 
   purchases.all(each => wanted.has(each.book))
-}
-
-// Some term shows a course short that requires this book, or one that it replaces.
-spec fn is_for_short_course(book: BookId, terms: [TermForecast], school: School) -> Bool {
-  any term in terms {
-    any outcome in term.outcomes {
-      outcome.without_book > 0
-        and school.courses.get(outcome.course) is some(course)
-        and is_or_replaces(book, course.requires, school)
-    }
-  }
-}
-
-spec fn is_or_replaces(book: BookId, other: BookId, school: School) -> Bool {
-  book == other
-    or (book.title == other.title
-      and school.inventory.titles.get(other.title) is some(title)
-      and title.editions.get(other.edition) is some(edition)
-      and edition.replaced_by == book.edition)
-}
-
-spec fn names_real_books(purchases: [Purchase], school: School) -> Bool {
-  every each in purchases {
-    each.copies > 0
-      and school.inventory.titles.get(each.book.title) is some(title)
-      and each.book.edition < title.editions.size
-  }
 }
 
 fn plan_titles(school: School, today: Date, first: Size) -> List<TitlePlan> {
