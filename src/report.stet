@@ -2,10 +2,11 @@
 import printf
 import time { Date }
 import unicode { Align }
-import ./forecast { Forecast, Outcome, Purchase, TermForecast }
+import ./forecast { Forecast, Purchase, TermForecast }
 import ./continuing_hand_out { ContinuingRow }
 import ./inventory { BookId }
 import ./school { Course, School }
+import ./title_plan { Outcome }
 
 pub fn render(school: School, forecast: Forecast) -> Text {
   var sections: List<Text> = [introduction(school, forecast)]

@@ -1,4 +1,4 @@
-// Why the purchases add up to what `orders.schedule` bought.
+// Why the purchases add up to the copies that each title's plan has bought.
 part of forecast
 
 spec fn bought_after(plan: TitlePlan, terms: Int, edition: Int) -> Int {

@@ -1,9 +1,9 @@
 // Says what a title needs in each term, from the school's records, for the claims on its order.
-part of forecast
+part of title_plan
 
 // For each term from `first` on, `needs` has the title's available copies, all its one-term classes
 // and then the copies that continuing classes have in that term.
-spec fn are_needs(
+pub spec fn are_needs(
   needs: [Need],
   school: School,
   today: Date,
