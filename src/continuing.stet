@@ -3,6 +3,7 @@ import ./allocation { Allocation }
 import ./exchange { Way }
 import ./orders { Need }
 import ./plan { Continuing, Plan }
+import ./resharing
 import ./switches
 import ./trail { Trail }
 
@@ -32,7 +33,7 @@ pub fn Outlook.of(needs: [Need], classes: [Continuing], replaced_by: [Size?]) ->
 
 // Returns a plan with no order, and one that serves everyone. It takes no edition as replaced.
 pub fn search(needs: [Need], classes: [Continuing]) -> (Plan, Plan) {
-  var unordered = Plan(needs, copy classes)
+  var unordered = resharing.first_plan(needs, copy classes)
   settle_fairly(edit unordered)
   var ordered = copy unordered
   ordered.buy_for_everyone()
@@ -64,7 +65,7 @@ fn settle_fairly(edit plan: Plan) {
     }
 
     _ = switches.settle(edit plan, may_displace: false)
-    if plan.respread(fixed) {
+    if resharing.respread(edit plan, fixed) {
       trail.leap(edit plan)
       continue
     }

@@ -164,7 +164,7 @@ test "two huge classes trade editions through one idle copy at once" {
   ]
   needs = List.filled(2, Need { stock: [many, many + 1], demands: courses })
   classes = List.filled_by(2, course => Continuing { course, first: 0, last: 1, students: many })
-  var crossed = Plan(needs, classes)
+  var crossed = resharing.first_plan(needs, classes)
   for term in 0..2 {
     for course in 0..2 {
       crossed.apply([Step { term, course, edition: course, copies: -1 }], many)
@@ -173,7 +173,7 @@ test "two huge classes trade editions through one idle copy at once" {
   }
 
   settle_fairly(edit crossed)
-  expect crossed == Plan(needs, classes)
+  expect crossed == resharing.first_plan(needs, classes)
 }
 
 // The plans are checked as they're made, so this looks for a check that fails or a search that

@@ -2,8 +2,7 @@
 // courses and editions are numbered by their positions.
 import ./allocation { Allocation, Demand }
 import ./orders { Need }
-import ./sharing
-import ./substitutes
+import ./resharing
 
 pub data Continuing { course: Size, first: Size, last: Size, students: u32 }
 
@@ -15,7 +14,7 @@ pub data TermPlan {
   given: List<List<Int>>,      // by course and then edition, including the copies that are kept
 }
 
-fn TermPlan.new(stock: [Size], demands: [Demand]) -> TermPlan {
+pub fn TermPlan.new(stock: [Size], demands: [Demand]) -> TermPlan {
   TermPlan {
     stock,
     bought: List.filled(stock.size, Size(0)),
@@ -57,8 +56,7 @@ pub fn TermPlan.pinned_need(self) -> Need {
 
 pub type Plan { pub readonly classes: List<Continuing>, pub readonly terms: List<TermPlan> }
 
-// Shares out each term's copies in turn, with no thought for the later terms. `needs` only has to
-// have the one-term classes' students.
+// Starts with every copy on the shelf. `needs` only has to have the one-term classes' students.
 pub fn Plan.new(needs: [Need], take classes: List<Continuing>) -> Plan {
   var terms = needs.map(need => TermPlan(need.stock, need.demands))
   for class in classes {
@@ -68,13 +66,7 @@ pub fn Plan.new(needs: [Need], take classes: List<Continuing>) -> Plan {
     }
   }
 
-  var plan = Plan { classes, terms }
-  for term in 0..needs.size {
-    books = plan.reopen(term, _ => true)
-    plan.close(term, sharing.share_out(books.stock, books.demands))
-  }
-
-  plan
+  Plan { classes, terms }
 }
 
 pub fn Plan.edition_count(self) -> Size { @terms[0].stock.size }
@@ -90,109 +82,6 @@ pub fn Plan.handed(self, term: Size, course: Size, edition: Size) -> Int {
 pub fn Plan.hand(edit self, term: Size, course: Size, edition: Size, copies: Int) {
   last = @terms[term].classes[course]?.last else term
   for at in term..=last { @terms[at].given[course][edition] += copies }
-}
-
-// Returns what these courses are handed in a term, and its idle copies, to be shared again.
-fn Plan.reopen(self, term: Size, is_open: fn(Size) -> Bool) -> Allocation {
-  now = @terms[term]
-  var stock = List.filled_by(now.stock.size, edition => Size(now.idle(edition)))
-  var demands = List<Demand>(), given = List<List<Int>>()
-  for course, demand in now.demands {
-    if not is_open(course) {
-      demands.push(Demand { ..demand, students: 0 })
-      given.push([])
-      continue
-    }
-
-    handed = List.filled_by(stock.size, edition => @handed(term, course, edition))
-    for edition, copies in handed { stock[edition] += copies }
-    kept = u32(now.given[course].sum() - handed.sum())
-    demands.push(Demand { ..demand, students: demand.students - kept, kept })
-    given.push(handed)
-  }
-
-  Allocation.of(stock, demands, given)
-}
-
-// Takes in what became of an allocation from `reopen`.
-fn Plan.close(edit self, term: Size, books: Allocation) {
-  for course, row in books.given {
-    if books.demands[course].students == 0 { continue }
-    for edition, copies in row {
-      @hand(term, course, edition, copies - @handed(term, course, edition))
-    }
-  }
-}
-
-// Has each term's copies that aren't kept serve as many students as possible, and gives its
-// one-term classes the fewest substitutes. A continuing class's copies only change if more are then
-// served, in that term or an earlier one.
-pub fn Plan.refill(edit self) {
-  for term in 0..@terms.size {
-    @take_back_excess(term)
-    @refill_one_term_classes(term)
-    var books = @reopen(term, _ => true)
-    short = books.shortage()
-    sharing.serve_most(edit books)
-    if books.shortage() == short { continue }
-    @close(term, books)
-    @refill_one_term_classes(term)
-  }
-}
-
-// Spreads each term's shortage fairly again, and returns false if that changes nothing. In a term
-// that isn't fair already, the courses that `fixed` pairs with it are left as they are.
-pub fn Plan.respread(edit self, fixed: Set<(Size, Size)>) -> Bool {
-  before = copy self
-  for term in 0..@terms.size {
-    @take_back_excess(term)
-    has_fixed = fixed.any(pair => pair.0 == term)
-    if has_fixed and @fairer(term, _ => true) is none { continue }
-    if @fairer(term, course => not fixed.has((Size(term), course))) is some(books) {
-      @close(term, books)
-    }
-  }
-
-  self != before
-}
-
-fn Plan.fairer(self, term: Size, is_open: fn(Size) -> Bool) -> Allocation? {
-  before = @reopen(term, is_open)
-  if before.shortage() == 0 { return none }
-  var books = copy before
-  sharing.respread(edit books)
-  if books.given == before.given { none } else { books }
-}
-
-fn Plan.refill_one_term_classes(edit self, term: Size) {
-  var books = @reopen(term, course => @terms[term].classes[course] is none)
-  sharing.serve_most(edit books)
-  substitutes.minimize(edit books)
-  @close(term, books)
-}
-
-// Once a class is handed more in an earlier term, this one may hand out copies that the class
-// doesn't need or the school doesn't have.
-fn Plan.take_back_excess(edit self, term: Size) {
-  courses = List.filled_by(@terms[term].demands.size, course => course)
-  one_term_first = courses.sorted_by(course => @terms[term].classes[course] is not none)
-  for course in one_term_first {
-    for edition in 0..@edition_count() {
-      handed = @handed(term, course, edition)
-      if handed == 0 { continue }
-      excess = max(-@terms[term].without_book(course), -@terms[term].idle(edition))
-      if excess > 0 { @hand(term, course, edition, -min(excess, handed)) }
-    }
-  }
-}
-
-// Each term's copies that aren't kept, shared as if no class had to keep them afterward.
-pub fn Plan.open_terms(self) -> List<TermPlan> {
-  List.filled_by(@terms.size, term => {
-    var books = @reopen(term, _ => true)
-    substitutes.minimize(edit books)
-    TermPlan { ..TermPlan(books.stock, books.demands), given: books.given }
-  })
 }
 
 pub fn Plan.shortages(self) -> List<Int> {
@@ -224,7 +113,7 @@ pub fn Plan.buy_for_everyone(edit self) {
 // `bought` has each term's bought copies, which have to cover what continuing classes have.
 pub fn Plan.restock(edit self, bought: [List<Size>]) {
   for term, copies in bought { @terms[term].bought = copies }
-  @refill()
+  resharing.refill(edit self)
 }
 
 pub fn Plan.pinned_needs(self) -> List<Need> { @terms.map(term => term.pinned_need()) }

@@ -1,9 +1,9 @@
 import ./allocation { Demand }
 import ./orders { Need }
-import ./plan { Plan }
+import ./resharing
 
 fn routes_for(take stock: List<Size>, take demands: List<Demand>, offered: Size?) -> Routes {
-  Routes(Plan([Need { stock, demands }], []).terms, 0, offered)
+  Routes(resharing.first_plan([Need { stock, demands }], []).terms, 0, offered)
 }
 
 test "a copy comes from the shelf, or from a class that can switch editions" {

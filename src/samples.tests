@@ -1,7 +1,11 @@
-// Builds a school's files from the rows that a test cares about, and forecasts them.
+// Builds a school's files, its forecast or a title's plan from just what a test cares about.
 import time { Date }
+import ./allocation { Demand }
 import ./forecast { Forecast }
+import ./orders { Need }
+import ./plan { Continuing, Plan }
 import ./report
+import ./resharing
 import ./school { Files, School }
 import ./sheets { Sheet }
 
@@ -77,4 +81,17 @@ pub fn shortages(forecast: Forecast) -> List<List<Int>> {
 // The copies that are ordered under each term.
 pub fn ordered(forecast: Forecast) -> List<Int> {
   forecast.terms.map(term => term.purchases.sum(each => each.copies))
+}
+
+// The first course's class of 30 lasts through all the terms, beside one-term classes of these
+// sizes.
+pub fn plan_beside(stock: Size, others: [u32]) -> Plan {
+  needs = others.map(students => Need {
+    stock: [stock],
+    demands: [Demand { students: 0, required: 0 }, Demand { students, required: 0 }],
+  })
+
+  resharing.first_plan(needs, [
+    Continuing { course: 0, first: 0, last: others.size - 1, students: 30 },
+  ])
 }

@@ -1,5 +1,6 @@
 // Improves a plan by giving continuing students other editions.
 import ./plan { Plan, Step, TermPlan }
+import ./resharing
 import ./routes { Cost, Routes }
 import ./trail { Trail }
 
@@ -15,7 +16,7 @@ data Switch { course: Size, first: Size, last: Size, gives_up: Size, takes: Size
 pub fn settle(edit plan: Plan, may_displace: Bool) -> Set<(Size, Size)> {
   var displacing = Set<(Size, Size)>(), trail = Trail()
   loop {
-    plan.refill()
+    resharing.refill(edit plan)
     trail.leap(edit plan)
     if make_switches(edit plan, may_displace, edit displacing) { continue }
     if not spare_continuing_classes(edit plan) { return displacing }
@@ -49,7 +50,7 @@ fn make_switches(edit plan: Plan, may_displace: Bool, edit displacing: Set<(Size
 // that.
 fn spare_continuing_classes(edit plan: Plan) -> Bool {
   if plan.shortages().sum() == 0 { return false }
-  var has_switched = false, open_terms = plan.open_terms()
+  var has_switched = false, open_terms = resharing.open_terms(plan)
   for edition in 0..plan.edition_count() {
     var routes = routes_for(plan.terms, edition), open_routes = routes_for(open_terms, edition)
     for switch in switches_from(plan, edition) {
@@ -57,12 +58,12 @@ fn spare_continuing_classes(edit plan: Plan) -> Bool {
       if not is_promising or switch.displaces(routes) { continue }
       var trial = copy plan
       trial.apply(switch.steps(routes), 1)
-      trial.refill()
+      resharing.refill(edit trial)
       if not is_eased(plan.shortages(), trial.shortages()) { continue }
 
       trial.repeat_changes_since(plan)
       plan = trial
-      open_terms = plan.open_terms()
+      open_terms = resharing.open_terms(plan)
       routes = routes_for(plan.terms, edition)
       open_routes = routes_for(open_terms, edition)
       has_switched = true
