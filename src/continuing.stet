@@ -1,5 +1,6 @@
 // Plans a title that has continuing classes, both without an order and with one.
 import ./allocation { Allocation }
+import ./buying
 import ./exchange { Way }
 import ./orders { Need }
 import ./plan { Continuing, Plan }
@@ -36,8 +37,8 @@ pub fn search(needs: [Need], classes: [Continuing]) -> (Plan, Plan) {
   var unordered = resharing.first_plan(needs, copy classes)
   settle_fairly(edit unordered)
   var ordered = copy unordered
-  ordered.buy_for_everyone()
-  settle_order(edit ordered)
+  buying.buy_for_everyone(edit ordered)
+  buying.settle_order(edit ordered)
 
   // The spare copies can let classes swap editions, and so find a plan that needs no order after
   // all.
@@ -79,31 +80,13 @@ fn settle_fairly(edit plan: Plan) {
   _ = switches.settle(edit plan, may_displace: true)
 }
 
-// Goes on until no copy can be left off or come later, and no switch saves a substitute with the
-// copies that have come by then. The order only shrinks, so it never names a new edition.
-fn settle_order(edit plan: Plan) {
-  var trail = Trail()
-  loop {
-    trail.leap(edit plan)
-    bought = orders.schedule_within(plan.order(), plan.pinned_needs(), plan.edition_count())
-    plan.restock(bought[1..])
-    before = copy plan
-    plan.restock(List.filled(plan.terms.size, plan.order()))
-    if switches.cut_order(edit plan) { continue }
-
-    plan = before
-    _ = switches.settle(edit plan, may_displace: false)
-    if plan == before { return }
-  }
-}
-
 // Settling an exchanged order may find a plan that the first search missed, and that needs no order
 // at all. That way is then given up, since the title is shown as short and so has to be ordered.
 fn order_in_print(edit plan: Plan, replaced_by: [Size?], wanted: [Size]) {
   var ways: List<Way> = Way.all, next = copy plan, trail = Trail()
   while ways.find_where(way => way.exchange(edit next, replaced_by, wanted)) is some(used) {
     trail.leap(edit next)
-    settle_order(edit next)
+    buying.settle_order(edit next)
     if next.order().sum() > 0 {
       plan = copy next
     } else {

@@ -1,10 +1,9 @@
 // Has a plan's order buy editions that are in print, in place of replaced ones.
 import ./allocation { Demand }
+import ./buying
 import ./continuing
 import ./orders
 import ./plan { Plan }
-import ./switches
-import ./trail { Trail }
 
 // They're tried in this order.
 pub type Way = change_hand_out | new_hand_out | keep_hand_out
@@ -25,7 +24,7 @@ pub fn Way.exchange(self, edit plan: Plan, replaced_by: [Size?], wanted: [Size])
 fn for_wanted(edit plan: Plan, replaced_by: [Size?], wanted: [Size]) -> Bool {
   exchanged = orders.fewest_replaced(plan.order(), replaced_by, wanted, plan.pinned_needs())
   if exchanged == plan.order() { return false }
-  plan.restock(List.filled(plan.terms.size, exchanged))
+  buying.restock_at_once(edit plan, exchanged)
   true
 }
 
@@ -56,7 +55,7 @@ fn afresh(edit plan: Plan, newer: Size, replaced_by: [Size?], wanted: [Size]) ->
 
   for supply in [order, larger] {
     var strict = copy fresh, next = copy plan
-    strict.restock(List.filled(plan.terms.size, supply))
+    buying.restock_at_once(edit strict, supply)
     if strict.shortages().sum() == 0
         and for_replacements(edit next, strict, [newer], replaced_by)
         and replaced_copies(next.order(), replaced_by) < replaced_copies(order, replaced_by) {
@@ -88,7 +87,7 @@ fn for_replacements(
   order = strict.order()
   is_exchanged = replaced_by.map(each => each is some(newer) and offered.has(newer))
   strict.count_as_owned(edition => not is_exchanged[edition])
-  if not shrink_order(edit strict) { return false }
+  if not buying.shrink_order(edit strict) { return false }
 
   var supply = orders.with_plenty(order, offered, plan.pinned_needs())
   for edition, copies in strict.order() {
@@ -105,20 +104,8 @@ fn for_replacements(
   }
 
   exchanged = orders.in_print(order, replaced_by, plan.pinned_needs())
-  plan.restock(List.filled(plan.terms.size, exchanged))
+  buying.restock_at_once(edit plan, exchanged)
   true
-}
-
-// Leaves off all the copies that it can, and returns false if there's none.
-fn shrink_order(edit plan: Plan) -> Bool {
-  before = plan.order()
-  var trail = Trail()
-  loop {
-    trail.leap(edit plan)
-    bought = orders.schedule_within(plan.order(), plan.pinned_needs(), plan.edition_count())
-    plan.restock(List.filled(plan.terms.size, bought[plan.terms.size]))
-    if not switches.cut_order(edit plan) { return plan.order() != before }
-  }
 }
 
 // Moves continuing students from an edition to the first offered one that they may use, as far as

@@ -2,7 +2,6 @@
 // courses and editions are numbered by their positions.
 import ./allocation { Allocation, Demand }
 import ./orders { Need }
-import ./resharing
 
 pub data Continuing { course: Size, first: Size, last: Size, students: u32 }
 
@@ -54,7 +53,7 @@ pub fn TermPlan.pinned_need(self) -> Need {
   Need { stock: @stock, demands }
 }
 
-pub type Plan { pub readonly classes: List<Continuing>, pub readonly terms: List<TermPlan> }
+pub data Plan { classes: List<Continuing>, terms: List<TermPlan> }
 
 // Starts with every copy on the shelf. `needs` only has to have the one-term classes' students.
 pub fn Plan.new(needs: [Need], take classes: List<Continuing>) -> Plan {
@@ -91,30 +90,6 @@ pub fn Plan.shortages(self) -> List<Int> {
 }
 
 pub fn Plan.order(self) -> List<Size> { @terms[@terms.size - 1].bought }
-
-// Buys the required edition for whoever is short, from their class's first term.
-pub fn Plan.buy_for_everyone(edit self) {
-  var bought = @terms[0].bought
-  for term in 0..@terms.size {
-    for course, demand in copy @terms[term].demands {
-      if @terms[term].classes[course] is some(class) {
-        @terms[term].given[course] = @terms[class.first].given[course]
-      }
-
-      @terms[term].given[course][demand.required] += @terms[term].without_book(course)
-    }
-
-    @terms[term].bought = bought
-    for edition in 0..bought.size { bought[edition] += max(-@terms[term].idle(edition), 0) }
-    @terms[term].bought = bought
-  }
-}
-
-// `bought` has each term's bought copies, which have to cover what continuing classes have.
-pub fn Plan.restock(edit self, bought: [List<Size>]) {
-  for term, copies in bought { @terms[term].bought = copies }
-  resharing.refill(edit self)
-}
 
 pub fn Plan.pinned_needs(self) -> List<Need> { @terms.map(term => term.pinned_need()) }
 

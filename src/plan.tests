@@ -1,4 +1,5 @@
 import ./samples { plan_beside }
+import ./resharing
 
 test "the check on kept copies notices a class that loses one" {
   plan = plan_beside(40, [30, 20])
