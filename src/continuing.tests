@@ -1,7 +1,7 @@
 import random
 import ./allocation { Demand }
 import ./model { SmallCourse, tiny_or_huge }
-import ./plan { Step }
+import ./replay { Step }
 import ./year_model { Year }
 
 // The copies that have come by each term, as the forecast works them out.
@@ -167,8 +167,8 @@ test "two huge classes trade editions through one idle copy at once" {
   var crossed = resharing.first_plan(needs, classes)
   for term in 0..2 {
     for course in 0..2 {
-      crossed.apply([Step { term, course, edition: course, copies: -1 }], many)
-      crossed.apply([Step { term, course, edition: 1 - course, copies: 1 }], many)
+      replay.apply(edit crossed, [Step { term, course, edition: course, copies: -1 }], many)
+      replay.apply(edit crossed, [Step { term, course, edition: 1 - course, copies: 1 }], many)
     }
   }
 

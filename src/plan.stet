@@ -43,6 +43,7 @@ pub fn TermPlan.pinned_need(self) -> Need {
     }
   }
 
+  // Several classes together may have more students than one demand's u32 can hold.
   most = Int(u32.max_value())
   for required, copies in held {
     for start in 0..copies by most {
@@ -132,72 +133,6 @@ pub fn Plan.count_as_owned(edit self, is_moved: fn(Size) -> Bool) {
       term.bought[edition] = 0
     }
   }
-}
-
-// Changes the copies that a course has in just one term, or with no course, those that are bought.
-pub data Step { term: Size, course: Size?, edition: Size, copies: Int }
-
-// Takes the steps as many times as the plan has room for, which has to be at least once.
-pub fn Plan.repeat(edit self, steps: [Step]) {
-  before = steps.flat_map(step => @margins(step))
-  @apply(steps, 1)
-  after = steps.flat_map(step => @margins(step))
-  var limits = List<Int>()
-  for at, margin in after {
-    if margin < before[at] { limits.push(margin / (before[at] - margin)) }
-  }
-
-  @apply(steps, limits.min() else panic("the steps change nothing"))
-}
-
-pub fn Plan.repeat_changes_since(edit self, earlier: Plan) {
-  var steps = List<Step>()
-  for term, now in @terms {
-    for edition, count in now.bought {
-      more = count - earlier.terms[term].bought[edition]
-      if more != 0 {
-        steps.push(Step { term, course: none, edition, copies: more })
-      }
-
-      for course, row in now.given {
-        copies = row[edition] - earlier.terms[term].given[course][edition]
-        if copies != 0 { steps.push(Step { term, course, edition, copies }) }
-      }
-    }
-  }
-
-  if steps.is_empty() { return }
-  @apply(steps, -1)
-  @repeat(steps)
-}
-
-pub fn Plan.apply(edit self, steps: [Step], times: Int) {
-  for step in steps {
-    edit term = @terms[step.term]
-    match step.course {
-      some(course) => term.given[course][step.edition] += step.copies * times
-      none => term.bought[step.edition] += step.copies * times
-    }
-  }
-}
-
-// The numbers that a step changes and that mustn't fall below zero.
-fn Plan.margins(self, step: Step) -> List<Int> {
-  now = @terms[step.term]
-  var margins: List<Int> = [now.idle(step.edition)]
-  if step.course is some(course) { margins.push(now.without_book(course)) }
-  for term in step.term..min(step.term + 2, @terms.size) {
-    margins.push(match step.course {
-      some(course) => @handed(term, course, step.edition)
-      none => @delivered(term, step.edition)
-    })
-  }
-
-  margins
-}
-
-fn Plan.delivered(self, term: Size, edition: Size) -> Int {
-  @terms[term].bought[edition] - if term > 0 { @terms[term - 1].bought[edition] } else { 0 }
 }
 
 // Each class has at least the copies of each edition that it had in its term before. An allocation

@@ -1,19 +1,9 @@
-import ./samples { plan_beside }
 import ./resharing
+import ./samples { plan_beside }
 
 test "the check on kept copies notices a class that loses one" {
   plan = plan_beside(40, [30, 20])
   expect not are_kept(plan.allocations(plan.pinned_needs()).reversed(), plan.classes)
-}
-
-test "steps are repeated until a class would lose a copy that it keeps" {
-  var plan = plan_beside(40, [30, 25])
-  expect plan.terms[1].given == [[22], [18]]
-  plan.repeat([
-    Step { term: 1, course: 0, edition: 0, copies: -1 },
-    Step { term: 1, course: 1, edition: 0, copies: 1 },
-  ])
-  expect plan.terms[1].given == [[20], [20]]
 }
 
 test "continuing students with one edition are counted together, however many they are" {

@@ -1,5 +1,6 @@
 // Finds the cheapest ways for one term's one-term classes to free a copy of each edition.
-import ./plan { Step, TermPlan }
+import ./plan { TermPlan }
+import ./replay { Step }
 
 // The fields are changes to the term's totals, and the earlier ones matter more.
 pub data Cost {

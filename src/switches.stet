@@ -1,5 +1,6 @@
 // Improves a plan by giving continuing students other editions.
-import ./plan { Plan, Step, TermPlan }
+import ./plan { Plan, TermPlan }
+import ./replay { Step }
 import ./resharing
 import ./routes { Cost, Routes }
 import ./trail { Trail }
@@ -35,7 +36,7 @@ fn make_switches(edit plan: Plan, may_displace: Bool, edit displacing: Set<(Size
           displacing.add((switch.first, switch.course))
         }
 
-        plan.repeat(switch.steps(routes))
+        replay.repeat(edit plan, switch.steps(routes))
         for term in switch.first..=switch.last { routes[term] = Routes(plan.terms, term, edition) }
         has_switched = true
       }
@@ -57,11 +58,11 @@ fn spare_continuing_classes(edit plan: Plan) -> Bool {
       is_promising = switch.may_spare(open_routes) and switch.is_possible(plan, routes)
       if not is_promising or switch.displaces(routes) { continue }
       var trial = copy plan
-      trial.apply(switch.steps(routes), 1)
+      replay.apply(edit trial, switch.steps(routes), 1)
       resharing.refill(edit trial)
       if not is_eased(plan.shortages(), trial.shortages()) { continue }
 
-      trial.repeat_changes_since(plan)
+      replay.repeat_changes_since(edit trial, plan)
       plan = trial
       open_terms = resharing.open_terms(plan)
       routes = routes_for(plan.terms, edition)
@@ -87,7 +88,7 @@ pub fn cut_order(edit plan: Plan) -> Bool {
       for ordered in 0..plan.edition_count() {
         while switch.may_free(ordered, plan, routes, spare) {
           steps = switch.steps_to_leave_off(ordered, edit plan, routes) else break
-          plan.repeat(steps)
+          replay.repeat(edit plan, steps)
           routes = routes_for(plan.terms, edition)
           spare = routes_for(plan.terms, none)
           has_cut = true
@@ -126,9 +127,9 @@ fn Switch.steps_to_leave_off(
   routes: [Routes],
 ) -> List<Step>? {
   var steps = @steps(routes)
-  plan.apply(steps, 1)
+  replay.apply(edit plan, steps, 1)
   spare = routes_for(plan.terms, none)
-  plan.apply(steps, -1)
+  replay.apply(edit plan, steps, -1)
   for term, each in spare {
     if not each.can_free(ordered) { return none }
     steps.append(each.steps(ordered))
