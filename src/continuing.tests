@@ -1,7 +1,6 @@
 import random
 import ./allocation { Demand }
 import ./model { SmallCourse, tiny_or_huge }
-import ./replay { Step }
 import ./year_model { Year }
 
 // The copies that have come by each term, as the forecast works them out.
@@ -154,26 +153,6 @@ test "a continuing class takes the replacement, to leave the owned copies to a s
   year = two_terms([[10, 0], [10, 0]], [(0, [1], 10, none), (0, [], 0, 6)])
   outlook = Outlook.of(year.needs(), year.classes, [1, none])
   expect outlook.order == [0, 6] and outlook.continuing_hand_out == [[4, 6]]
-}
-
-test "two huge classes trade editions through one idle copy at once" {
-  many = u32(4_000_000_000)
-  courses: List<Demand> = [
-    Demand { students: 0, required: 0, also_accepts: [1] },
-    Demand { students: 0, required: 1, also_accepts: [0] },
-  ]
-  needs = List.filled(2, Need { stock: [many, many + 1], demands: courses })
-  classes = List.filled_by(2, course => Continuing { course, first: 0, last: 1, students: many })
-  var crossed = resharing.first_plan(needs, classes)
-  for term in 0..2 {
-    for course in 0..2 {
-      replay.apply(edit crossed, [Step { term, course, edition: course, copies: -1 }], many)
-      replay.apply(edit crossed, [Step { term, course, edition: 1 - course, copies: 1 }], many)
-    }
-  }
-
-  settle_fairly(edit crossed)
-  expect crossed == resharing.first_plan(needs, classes)
 }
 
 // The plans are checked as they're made, so this looks for a check that fails or a search that

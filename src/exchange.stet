@@ -1,16 +1,34 @@
 // Has a plan's order buy editions that are in print, in place of replaced ones.
 import ./allocation { Demand }
 import ./buying
-import ./continuing
-import ./orders
+import ./orders { Need }
 import ./plan { Plan }
+import ./search
+import ./trail { Trail }
 
 // They're tried in this order.
-pub type Way = change_hand_out | new_hand_out | keep_hand_out
+type Way = change_hand_out | new_hand_out | keep_hand_out
+
+// Settling an exchanged order may find a plan that the first search missed, and that needs no order
+// at all. That way is then given up, since the title is shown as short and so has to be ordered.
+pub fn order_in_print(edit plan: Plan, replaced_by: [Size?], wanted: [Size]) {
+  var ways: List<Way> = Way.all, next = copy plan, trail = Trail()
+  while ways.find_where(way => way.exchange(edit next, replaced_by, wanted)) is some(used) {
+    trail.leap(edit next)
+    buying.settle_order(edit next)
+    if next.order().sum() > 0 {
+      plan = copy next
+    } else {
+      _ = ways.remove(used)
+      next = copy plan
+      trail = Trail()
+    }
+  }
+}
 
 // Returns false if it takes no replaced copy off the order. The plan has to serve everyone, and it
 // still does afterward, but perhaps with copies to spare.
-pub fn Way.exchange(self, edit plan: Plan, replaced_by: [Size?], wanted: [Size]) -> Bool {
+fn Way.exchange(self, edit plan: Plan, replaced_by: [Size?], wanted: [Size]) -> Bool {
   offered = orders.replacements_for(plan.order(), replaced_by)
   if offered.is_empty() { return false }
   match self {
@@ -28,11 +46,6 @@ fn for_wanted(edit plan: Plan, replaced_by: [Size?], wanted: [Size]) -> Bool {
   true
 }
 
-// The courses that permit none of the offered editions.
-fn strict_part(plan: Plan, offered: [Size]) -> Plan {
-  plan.only_for(demand => first_permitted(demand, offered) is none)
-}
-
 // Several strict classes may have to change editions at once, which no one switch leads to. So this
 // plans them from the start, with the whole stock to themselves.
 fn afresh(edit plan: Plan, newer: Size, replaced_by: [Size?], wanted: [Size]) -> Bool {
@@ -41,9 +54,9 @@ fn afresh(edit plan: Plan, newer: Size, replaced_by: [Size?], wanted: [Size]) ->
 
   // The search is slow, so it's skipped if no hand-out could do with fewer replaced copies.
   only_newer = replaced_by.map(each => if each == newer { each } else { none })
-  if orders.in_print(order, only_newer, alone.loose_needs()) == order { return false }
+  if orders.in_print(order, only_newer, loose_needs(alone)) == order { return false }
 
-  (_, fresh) = continuing.search(alone.loose_needs(), alone.classes)
+  (_, fresh) = search.find_plans(loose_needs(alone), alone.classes)
   lacking = fresh.order()
 
   // What they lack may be an edition that isn't on the order. Adding it is the last resort, for
@@ -86,7 +99,7 @@ fn for_replacements(
 ) -> Bool {
   order = strict.order()
   is_exchanged = replaced_by.map(each => each is some(newer) and offered.has(newer))
-  strict.count_as_owned(edition => not is_exchanged[edition])
+  count_as_owned(edit strict, edition => not is_exchanged[edition])
   if not buying.shrink_order(edit strict) { return false }
 
   var supply = orders.with_plenty(order, offered, plan.pinned_needs())
@@ -94,7 +107,7 @@ fn for_replacements(
     if is_exchanged[edition] { supply[edition] = copies }
   }
 
-  plan.follow(strict)
+  follow(edit plan, strict)
   for term in 0..plan.terms.size {
     for edition, newer in replaced_by {
       if offered.has(edition) { continue }
@@ -114,8 +127,7 @@ fn for_replacements(
 fn make_room(edit plan: Plan, term: Size, edition: Size, offered: [Size], supply: [Size]) {
   now = plan.terms[term]
   movable = now.classes.filter_map(class => class).filter(class => {
-    now.given[class.course][edition] > 0
-      and first_permitted(now.demands[class.course], offered) is not none
+    now.given[class.course][edition] > 0 and not is_strict(now.demands[class.course], offered)
   })
 
   if movable.is_empty() { return }
@@ -130,6 +142,49 @@ fn make_room(edit plan: Plan, term: Size, edition: Size, offered: [Size], supply
     wanted -= copies
   }
 }
+
+// The same plan, where the courses that permit an offered edition have no students.
+fn strict_part(plan: Plan, offered: [Size]) -> Plan {
+  var strict = copy plan
+  strict.classes.retain(class => is_strict(plan.terms[class.first].demands[class.course], offered))
+  for edit term in strict.terms {
+    for course in 0..term.demands.size {
+      if is_strict(term.demands[course], offered) { continue }
+      term.demands[course].students = 0
+      term.given[course] = List.filled(term.stock.size, 0)
+    }
+  }
+
+  strict
+}
+
+// Takes in the editions that the strict courses have in a plan of their own.
+fn follow(edit plan: Plan, strict: Plan) {
+  for term, now in strict.terms {
+    for course, row in now.given {
+      if now.demands[course].students > 0 { plan.terms[term].given[course] = row }
+    }
+  }
+}
+
+// Moves these editions from the order to the stock, from the first term on.
+fn count_as_owned(edit plan: Plan, is_moved: fn(Size) -> Bool) {
+  order = copy plan.order()
+  for edition, copies in order {
+    if not is_moved(edition) { continue }
+    for edit term in plan.terms {
+      term.stock[edition] += copies
+      term.bought[edition] = 0
+    }
+  }
+}
+
+// What each term needs, if continuing students could change editions from one to the next.
+fn loose_needs(plan: Plan) -> List<Need> {
+  plan.terms.map(term => Need { stock: term.stock, demands: term.demands })
+}
+
+fn is_strict(demand: Demand, offered: [Size]) -> Bool { first_permitted(demand, offered) is none }
 
 fn first_permitted(demand: Demand, editions: [Size]) -> Size? {
   editions.first_where(edition => demand.permits(edition))

@@ -94,47 +94,6 @@ pub fn Plan.order(self) -> List<Size> { @terms[@terms.size - 1].bought }
 
 pub fn Plan.pinned_needs(self) -> List<Need> { @terms.map(term => term.pinned_need()) }
 
-// What each term needs, if continuing students could change editions from one to the next.
-pub fn Plan.loose_needs(self) -> List<Need> {
-  @terms.map(term => Need { stock: term.stock, demands: term.demands })
-}
-
-// The same plan, where the other courses have no students.
-pub fn Plan.only_for(self, is_included: fn(Demand) -> Bool) -> Plan {
-  var plan = copy self
-  plan.classes.retain(class => is_included(@terms[class.first].demands[class.course]))
-  for edit term in plan.terms {
-    for course in 0..term.demands.size {
-      if is_included(term.demands[course]) { continue }
-      term.demands[course].students = 0
-      term.given[course] = List.filled(term.stock.size, 0)
-    }
-  }
-
-  plan
-}
-
-// Takes in the editions that the courses have in a plan from `only_for`.
-pub fn Plan.follow(edit self, partial: Plan) {
-  for term, now in partial.terms {
-    for course, row in now.given {
-      if now.demands[course].students > 0 { @terms[term].given[course] = row }
-    }
-  }
-}
-
-// Moves these editions from the order to the stock, from the first term on.
-pub fn Plan.count_as_owned(edit self, is_moved: fn(Size) -> Bool) {
-  order = copy @order()
-  for edition, copies in order {
-    if not is_moved(edition) { continue }
-    for edit term in @terms {
-      term.stock[edition] += copies
-      term.bought[edition] = 0
-    }
-  }
-}
-
 // Each class has at least the copies of each edition that it had in its term before. An allocation
 // gives no copy to two students, so nobody else has them meanwhile.
 pub fn are_kept(books: [Allocation], classes: [Continuing]) -> Bool {
