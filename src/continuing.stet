@@ -21,7 +21,7 @@ pub fn Outlook.of(needs: [Need], classes: [Continuing], replaced_by: [Size?]) ->
   books = unordered.allocations(needs)
   if not plan.are_kept(books, classes) { panic("a continuing student loses a copy") }
 
-  exchange.order_in_print(edit ordered, replaced_by, orders.wanted_in(books))
+  exchange.minimize_replaced(edit ordered, replaced_by, orders.wanted_in(books))
   Outlook {
     unordered: books,
     order: ordered.order(),

@@ -1,4 +1,11 @@
-// Has a plan's order buy editions that are in print, in place of replaced ones.
+// Has a title with continuing classes order editions that are in print, in place of replaced ones.
+//
+// The plan is first made as if no edition were replaced, so that marking one can't change what's
+// shown as short. replacements.stet can then exchange the order's copies, but it takes the
+// continuing classes' editions as fixed. This module changes those, so that it can exchange more.
+//
+// `replaced_by` has each edition's replacement, and `wanted` has the editions that short courses
+// require. A course is strict if it permits none of the replacements that are `offered`.
 import ./allocation { Demand }
 import ./buying
 import ./orders { Need }
@@ -6,14 +13,22 @@ import ./plan { Plan }
 import ./search
 import ./trail { Trail }
 
-// They're tried in this order.
-type Way = change_hand_out | new_hand_out | keep_hand_out
+// Each way saves replaced copies that the earlier ones miss, and is only tried when they've failed.
+type Way =
+  // Starts from the editions that the classes have. It's first because it's quick.
+  | switch_editions
+  // Starts afresh, which is slow. It's for when several strict classes have to change editions at
+  // once, which no one switch leads to.
+  | replan_strict_courses
+  // Buys other editions in print. It's last because an edition's own replacement is preferred.
+  | buy_wanted_editions
 
-// Settling an exchanged order may find a plan that the first search missed, and that needs no order
-// at all. That way is then given up, since the title is shown as short and so has to be ordered.
-pub fn order_in_print(edit plan: Plan, replaced_by: [Size?], wanted: [Size]) {
+// Goes on until no way takes a replaced copy off the order. Settling an exchanged order may find a
+// plan that the first search missed, and that needs no order at all. That way is then given up,
+// since the title is shown as short and so has to be ordered.
+pub fn minimize_replaced(edit plan: Plan, replaced_by: [Size?], wanted: [Size]) {
   var ways: List<Way> = Way.all, next = copy plan, trail = Trail()
-  while ways.find_where(way => way.exchange(edit next, replaced_by, wanted)) is some(used) {
+  while ways.find_where(way => way.attempt(edit next, replaced_by, wanted)) is some(used) {
     trail.leap(edit next)
     buying.settle_order(edit next)
     if next.order().sum() > 0 {
@@ -28,33 +43,34 @@ pub fn order_in_print(edit plan: Plan, replaced_by: [Size?], wanted: [Size]) {
 
 // Returns false if it takes no replaced copy off the order. The plan has to serve everyone, and it
 // still does afterward, but perhaps with copies to spare.
-fn Way.exchange(self, edit plan: Plan, replaced_by: [Size?], wanted: [Size]) -> Bool {
+fn Way.attempt(self, edit plan: Plan, replaced_by: [Size?], wanted: [Size]) -> Bool {
   offered = orders.replacements_for(plan.order(), replaced_by)
   if offered.is_empty() { return false }
   match self {
-    :change_hand_out =>
-      for_replacements(edit plan, strict_part(plan, offered), offered, replaced_by)
-    :new_hand_out => offered.any(newer => afresh(edit plan, newer, replaced_by, wanted))
-    :keep_hand_out => for_wanted(edit plan, replaced_by, wanted)
+    :switch_editions => switch_editions(edit plan, offered, replaced_by)
+    :replan_strict_courses =>
+      offered.any(newer => replan_strict_courses(edit plan, newer, replaced_by, wanted))
+    :buy_wanted_editions => buy_wanted_editions(edit plan, replaced_by, wanted)
   }
 }
 
-fn for_wanted(edit plan: Plan, replaced_by: [Size?], wanted: [Size]) -> Bool {
-  exchanged = orders.fewest_replaced(plan.order(), replaced_by, wanted, plan.pinned_needs())
-  if exchanged == plan.order() { return false }
-  buying.restock_at_once(edit plan, exchanged)
-  true
+fn switch_editions(edit plan: Plan, offered: [Size], replaced_by: [Size?]) -> Bool {
+  fit_around_strict(edit plan, strict_part(plan, offered), offered, replaced_by)
 }
 
-// Several strict classes may have to change editions at once, which no one switch leads to. So this
-// plans them from the start, with the whole stock to themselves.
-fn afresh(edit plan: Plan, newer: Size, replaced_by: [Size?], wanted: [Size]) -> Bool {
+// Plans the courses that don't permit `newer` from the start, with the whole stock to themselves.
+fn replan_strict_courses(
+  edit plan: Plan,
+  newer: Size,
+  replaced_by: [Size?],
+  wanted: [Size],
+) -> Bool {
   order = plan.order()
   alone = strict_part(plan, [newer])
 
   // The search is slow, so it's skipped if no hand-out could do with fewer replaced copies.
   only_newer = replaced_by.map(each => if each == newer { each } else { none })
-  if orders.in_print(order, only_newer, loose_needs(alone)) == order { return false }
+  if orders.with_replacements(order, only_newer, loose_needs(alone)) == order { return false }
 
   (_, fresh) = search.find_plans(loose_needs(alone), alone.classes)
   lacking = fresh.order()
@@ -70,7 +86,7 @@ fn afresh(edit plan: Plan, newer: Size, replaced_by: [Size?], wanted: [Size]) ->
     var strict = copy fresh, next = copy plan
     buying.restock_at_once(edit strict, supply)
     if strict.shortages().sum() == 0
-        and for_replacements(edit next, strict, [newer], replaced_by)
+        and fit_around_strict(edit next, strict, [newer], replaced_by)
         and replaced_copies(next.order(), replaced_by) < replaced_copies(order, replaced_by) {
       plan = next
       return true
@@ -78,6 +94,14 @@ fn afresh(edit plan: Plan, newer: Size, replaced_by: [Size?], wanted: [Size]) ->
   }
 
   false
+}
+
+// The continuing classes keep their editions.
+fn buy_wanted_editions(edit plan: Plan, replaced_by: [Size?], wanted: [Size]) -> Bool {
+  exchanged = orders.fewest_replaced(plan.order(), replaced_by, wanted, plan.pinned_needs())
+  if exchanged == plan.order() { return false }
+  buying.restock_at_once(edit plan, exchanged)
+  true
 }
 
 fn replaced_copies(order: [Size], replaced_by: [Size?]) -> Int {
@@ -89,9 +113,10 @@ fn replaced_copies(order: [Size], replaced_by: [Size?]) -> Int {
   total
 }
 
-// Replaced copies are only needed for what the strict courses would lack with the stock to
-// themselves. `strict` has to serve all of those, with at least the plan's order.
-fn for_replacements(
+// Cuts the replaced copies to what the strict courses would lack with the stock to themselves, and
+// gives the other courses what's left, or replacements. Returns false if none can be cut. `strict`
+// has to serve all the strict courses, with at least the plan's order.
+fn fit_around_strict(
   edit plan: Plan,
   take strict: Plan,
   offered: [Size],
@@ -116,7 +141,7 @@ fn for_replacements(
     }
   }
 
-  exchanged = orders.in_print(order, replaced_by, plan.pinned_needs())
+  exchanged = orders.with_replacements(order, replaced_by, plan.pinned_needs())
   buying.restock_at_once(edit plan, exchanged)
   true
 }
@@ -133,13 +158,13 @@ fn make_room(edit plan: Plan, term: Size, edition: Size, offered: [Size], supply
   if movable.is_empty() { return }
   var freed = copy supply
   freed[edition] += movable.sum(class => now.given[class.course][edition])
-  var wanted = orders.extra_served(now.pinned_need(), supply, freed)
+  var to_move = orders.extra_served(now.pinned_need(), supply, freed)
   for class in movable.sorted_by(class => -class.first) {
-    copies = min(wanted, now.given[class.course][edition])
+    copies = min(to_move, now.given[class.course][edition])
     takes = first_permitted(now.demands[class.course], offered) else panic("the class is movable")
     plan.hand(class.first, class.course, edition, -copies)
     plan.hand(class.first, class.course, takes, copies)
-    wanted -= copies
+    to_move -= copies
   }
 }
 

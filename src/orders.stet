@@ -103,6 +103,30 @@ pub fn share_out_with(bought: [Size], term: Need) -> Allocation {
   sharing.share_out(stock_with(term, bought), term.demands)
 }
 
+// Adds a copy of each of these editions for every student.
+pub fn with_plenty(order: [Size], editions: [Size], terms: [Need]) -> List<Size> {
+  claim is_within(order, result)
+  claim every edition, copies in result {
+    if editions.has(edition) {
+      every term in terms { is_plenty(copies, term) }
+    } else {
+      copies == order[edition]
+    }
+  }
+
+  students = terms.sum(term => term.demands.sum(demand => Int(demand.students)))
+  List.filled_by(order.size, edition => {
+    if editions.has(edition) { Size(order[edition] + students) } else { order[edition] }
+  })
+}
+
+// How many more of a term's students the `larger` order serves.
+pub fn extra_served(term: Need, order: [Size], larger: [Size]) -> Int {
+  require order.size == term.stock.size, larger.size == term.stock.size
+
+  shortage(term, order) - shortage(term, larger)
+}
+
 fn trim_and_schedule(order: [Size], terms: [Need]) -> List<List<Size>> {
   proved require every term in terms { covers(order, term) }
   claim is_schedule(result, terms, order.size) and is_within(result[terms.size], order)

@@ -1,5 +1,6 @@
-// Exchanges an order's replaced editions for those that are in print. `replaced_by` has each
-// edition's replacement, if it has one.
+// Exchanges an order's replaced editions for those that are in print, for terms whose needs are
+// fixed. That's all that a title with no continuing class needs, and exchange.stet builds on it for
+// the others. `replaced_by` has each edition's replacement, if it has one.
 part of orders
 
 // No number of an edition's replacement would let a copy of that edition be left off the order.
@@ -70,10 +71,12 @@ pub fn fewest_replaced(
   var earlier = List<List<Size>>()
   loop {
     before = copy order
-    var is_settled = not exchange(edit order, replaced_by, terms)
+    var is_settled = not cut_replaced(edit order, replaced_by, terms)
     for offered in wanted {
       if replaced_by[offered] is not none { continue }
-      if exchange(edit order, all_replaced_by(offered, replaced_by), terms) { is_settled = false }
+      if cut_replaced(edit order, all_replaced_by(offered, replaced_by), terms) {
+        is_settled = false
+      }
     }
 
     if is_settled { return order }
@@ -84,11 +87,11 @@ pub fn fewest_replaced(
 
 // Returns false if there's nothing to exchange. It leaves off spare copies, since the next exchange
 // could come to need them, and so make the order larger.
-fn exchange(edit order: List<Size>, replaced_by: [Size?], terms: [Need]) -> Bool {
+fn cut_replaced(edit order: List<Size>, replaced_by: [Size?], terms: [Need]) -> Bool {
   claim order.size == old order.size
   claim result or (order == old order and has_none_to_exchange(order, replaced_by, terms))
 
-  exchanged = in_print(order, replaced_by, terms)
+  exchanged = with_replacements(order, replaced_by, terms)
   if exchanged == order { return false }
   order = schedule_within(exchanged, terms, order.size)[terms.size]
   true
@@ -112,9 +115,9 @@ fn leap(edit order: List<Size>, earlier: [Size], terms: [Need]) {
   }
 }
 
-// Keeps only the replaced copies that some student would lack, however many of the replacements
-// were bought. The result is enough, but may have copies to spare.
-pub fn in_print(order: [Size], replaced_by: [Size?], terms: [Need]) -> List<Size> {
+// Returns the order with replacements in place of its replaced copies, but for those that some
+// student would lack however many were bought. The result is enough, but may have copies to spare.
+pub fn with_replacements(order: [Size], replaced_by: [Size?], terms: [Need]) -> List<Size> {
   require every term in terms { term.stock.size == order.size }
   require replaced_by.size == order.size, names_editions_in_print(replaced_by)
   claim has_none_to_exchange(result, replaced_by, terms)
@@ -152,30 +155,6 @@ pub fn replacements_for(order: [Size], replaced_by: [Size?]) -> List<Size> {
   }
 
   editions
-}
-
-// Adds a copy of each of these editions for every student.
-pub fn with_plenty(order: [Size], editions: [Size], terms: [Need]) -> List<Size> {
-  claim is_within(order, result)
-  claim every edition, copies in result {
-    if editions.has(edition) {
-      every term in terms { is_plenty(copies, term) }
-    } else {
-      copies == order[edition]
-    }
-  }
-
-  students = terms.sum(term => term.demands.sum(demand => Int(demand.students)))
-  List.filled_by(order.size, edition => {
-    if editions.has(edition) { Size(order[edition] + students) } else { order[edition] }
-  })
-}
-
-// How many more of a term's students the `larger` order serves.
-pub fn extra_served(term: Need, order: [Size], larger: [Size]) -> Int {
-  require order.size == term.stock.size, larger.size == term.stock.size
-
-  shortage(term, order) - shortage(term, larger)
 }
 
 fn left_off_for(replacement: Size, order: [Size], kept: [Size], replaced_by: [Size?]) -> Int {
