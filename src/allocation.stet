@@ -12,6 +12,20 @@ pub fn Demand.permits(self, edition: Int) -> Bool {
   edition == @required or @also_accepts.any(accepted => accepted == edition)
 }
 
+// The required edition, and then the others as the course lists them. That order breaks ties.
+pub fn Demand.permitted(self) -> Permitted { Permitted { demand: self, count: 0 } }
+
+// The searches go through these in their inner loops, where making a list would be slow.
+pub type Permitted { demand: read Demand, count: Size }
+
+pub Permitted is Iterator {
+  fn next(edit self) -> Size? {
+    edition = if @count == 0 { @demand.required } else { try @demand.also_accepts.get(@count - 1) }
+    @count += 1
+    edition
+  }
+}
+
 pub fn Demand.substitutes_per_copy(self, edition: Int) -> Int {
   if edition == @required { 0 } else { 1 }
 }
@@ -245,6 +259,11 @@ fn holds_cheapest(demand: Demand, given: [Int], prices: [u32], least: Int) -> Bo
     cost = Int(price) + demand.substitutes_per_copy(edition)
     (given[edition] == 0 or cost == least) and (cost >= least or not demand.permits(edition))
   }
+}
+
+test "a course's permitted editions begin with the one that it requires" {
+  expect Demand { students: 1, required: 1, also_accepts: [2, 0] }.permitted().list() == [1, 2, 0]
+  expect Demand { students: 1, required: 1 }.permitted().list() == [1]
 }
 
 test "no prices explain a substitute that a swap or the shelf would save" {

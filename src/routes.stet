@@ -88,9 +88,9 @@ fn links_in(term: TermPlan) -> List<Link> {
 
 fn add_takes(edit links: List<Link>, term: TermPlan, course: Size, gives_up: Size, cost: Cost) {
   demand = term.demands[course]
-  links.push(Link { course, gives_up, takes: demand.required, cost })
-  for takes in demand.also_accepts {
-    links.push(Link { course, gives_up, takes, cost: cost.plus(Cost { substitutes: 1 }) })
+  for takes in demand.permitted() {
+    added = Cost { substitutes: demand.substitutes_per_copy(takes) }
+    links.push(Link { course, gives_up, takes, cost: cost.plus(added) })
   }
 }
 

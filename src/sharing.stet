@@ -33,9 +33,9 @@ fn search(books: Allocation, courses: [Size]) -> Search {
 }
 
 fn add_moves(edit queue: Deque<Move>, books: Allocation, course: Size, gives_up: Size?) {
-  demand = books.demands[course]
-  queue.push_back(Move { course, takes: demand.required, gives_up })
-  for takes in demand.also_accepts { queue.push_back(Move { course, takes, gives_up }) }
+  for takes in books.demands[course].permitted() {
+    queue.push_back(Move { course, takes, gives_up })
+  }
 }
 
 // Returns the moves that get a course another book, starting with the one that takes an idle copy.

@@ -57,8 +57,7 @@ fn possible_switches(books: Allocation, batch: Int) -> List<Switch> {
   for course, demand in books.demands {
     for gives_up, copies in books.given[course] {
       if copies < batch { continue }
-      switches.push(Switch { course, gives_up, takes: demand.required })
-      for takes in demand.also_accepts { switches.push(Switch { course, gives_up, takes }) }
+      for takes in demand.permitted() { switches.push(Switch { course, gives_up, takes }) }
     }
   }
 

@@ -147,10 +147,9 @@ fn switches_from(plan: Plan, gives_up: Size) -> List<Switch> {
   var switches = List<Switch>()
   for class in plan.classes {
     demand = plan.terms[class.first].demands[class.course]
-    permitted = [demand.required] + copy demand.also_accepts
     for first in class.first..=class.last {
       if plan.handed(first, class.course, gives_up) == 0 { continue }
-      for takes in permitted {
+      for takes in demand.permitted() {
         if takes == gives_up { continue }
         switches.push(Switch { course: class.course, first, last: class.last, gives_up, takes })
       }
