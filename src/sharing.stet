@@ -1,70 +1,57 @@
 // Decides how one title's copies are handed out in one term.
 import ./allocation { Allocation, Demand }
+import ./chains { Switch }
 import ./substitutes
 
-// A course takes copies of an edition, in place of another if it `gives_up` one.
-data Move { course: Size, takes: Size, gives_up: Size? }
-
-// `moves` has the move by which the search first got to each edition. `found` has idle copies.
-data Search { moves: List<Move?>, found: Size? }
+// The lists are by edition. `taken_by` has the switch by which the search first got to one, unless
+// it started there. `found` has idle copies.
+data Search { is_reached: List<Bool>, taken_by: List<Switch?>, found: Size? }
 
 // Looks for an idle copy that would give one of `courses` another book. If the editions that they
 // accept have run out, a course that holds one may be able to switch to another, and so on.
 fn search(books: Allocation, courses: [Size]) -> Search {
-  var moves = List<Move?>.filled(books.stock.size, none), queue = Deque<Move>()
-  var is_queued = List.filled(books.demands.size, false)
+  var is_reached = List.filled(books.stock.size, false), queue = Deque<Size>()
+  var taken_by = List<Switch?>.filled(books.stock.size, none)
+  var is_tried = List.filled(books.demands.size, false)
   for course in courses {
-    is_queued[course] = true
-    add_moves(edit queue, books, course, none)
-  }
-
-  while queue.pop_front() is some(move) {
-    if moves[move.takes] is not none { continue }
-    moves[move.takes] = move
-    if books.idle(move.takes) > 0 { return Search { moves, found: move.takes } }
-    for holder, row in books.given {
-      if row[move.takes] == 0 or is_queued[holder] { continue }
-      is_queued[holder] = true
-      add_moves(edit queue, books, holder, move.takes)
+    is_tried[course] = true
+    for edition in books.demands[course].permitted() {
+      if is_reached[edition] { continue }
+      is_reached[edition] = true
+      queue.push_back(edition)
     }
   }
 
-  Search { moves, found: none }
-}
-
-fn add_moves(edit queue: Deque<Move>, books: Allocation, course: Size, gives_up: Size?) {
-  for takes in books.demands[course].permitted() {
-    queue.push_back(Move { course, takes, gives_up })
+  while queue.pop_front() is some(edition) {
+    if books.idle(edition) > 0 { return Search { is_reached, taken_by, found: edition } }
+    for course, row in books.given {
+      if row[edition] == 0 or is_tried[course] { continue }
+      is_tried[course] = true
+      for takes in books.demands[course].permitted() {
+        if is_reached[takes] { continue }
+        is_reached[takes] = true
+        taken_by[takes] = Switch { course, gives_up: edition, takes }
+        queue.push_back(takes)
+      }
+    }
   }
-}
 
-// Returns the moves that get a course another book, starting with the one that takes an idle copy.
-fn find_chain(books: Allocation, course: Size) -> List<Move>? {
-  outcome = search(books, [course])
-  var chain = List<Move>(), edition = try outcome.found
-  loop {
-    move = outcome.moves[edition] else panic("the search came through this edition")
-    chain.push(move)
-    edition = move.gives_up else return chain
-  }
+  Search { is_reached, taken_by, found: none }
 }
 
 // Finds books for a course until it has `target`, and returns false if they run out first. Other
 // courses may switch editions, but none loses a book.
 fn top_up(edit books: Allocation, course: Size, target: Int) -> Bool {
   while books.served(course) < target {
-    chain = find_chain(books, course) else return false
-    var copies = min(target - books.served(course), books.idle(chain[0].takes))
-    for move in chain {
-      if move.gives_up is some(edition) { copies = min(copies, books.given[move.course][edition]) }
-    }
+    outcome = search(books, [course])
+    found = outcome.found else return false
+    chain = chains.ending_at(found, outcome.taken_by)
+    freed = chain.last()?.gives_up else found
+    limit = min(target - books.served(course), books.idle(found))
+    copies = chains.make(edit books, chain, limit)
 
-    for move in chain {
-      if move.gives_up is some(edition) { books.take_back(move.course, edition, copies) }
-
-      // allow(slow-guard): it only adds up one course's copies and one edition's.
-      books.give(move.course, move.takes, copies)
-    }
+    // allow(slow-guard): it only adds up one course's copies and one edition's.
+    books.give(course, freed, copies)
   }
 
   true
@@ -124,8 +111,8 @@ pub fn serve_most(edit books: Allocation) {
   for course in 0..books.demands.size {
     if allocation.is_confined(books.demands[course], has_run_out) { continue }
     if top_up(edit books, course, books.demands[course].students) { continue }
-    for edition, move in search(books, [course]).moves {
-      if move is not none { has_run_out[edition] = true }
+    for edition, is_reached in search(books, [course]).is_reached {
+      if is_reached { has_run_out[edition] = true }
     }
   }
 
@@ -177,7 +164,7 @@ fn scarce_editions(books: Allocation) -> List<Bool> {
     if books.without_book(course) > 0 { short.push(course) }
   }
 
-  search(books, short).moves.map(move => move is not none)
+  search(books, short).is_reached
 }
 
 // Acts as if each copy went in turn to the course with the smallest share of its students served,

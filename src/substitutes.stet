@@ -1,8 +1,7 @@
 // Swaps editions between courses, until as few students as possible have a substitute for the one
 // that their course requires. No course gains or loses a book.
 import ./allocation { Allocation }
-
-data Switch { course: Size, gives_up: Size, takes: Size }
+import ./chains { Switch }
 
 // An edition's price is the number of substitutes that one more copy of it would save. Prices only
 // settle if no chain of switches saves any.
@@ -21,7 +20,7 @@ fn switch_until_settled(edit books: Allocation) -> List<u32> {
   var batch = max(books.stock.max() else 1, 1)
   loop {
     match price_editions(books, batch) {
-      :can_save(chain) => make_switches(edit books, chain)
+      :can_save(chain) => { _ = chains.make(edit books, chain, room_for(books, chain)) }
       :settled(_) if batch > 1 => batch /= 2
       :settled(prices) => return prices
     }
@@ -44,7 +43,7 @@ fn price_editions(books: Allocation, batch: Int) -> Pricing {
 
       // A switch saves at most one, so only a circle of them can raise a price to `prices.size`.
       if price >= prices.size or books.idle(switch.takes) >= batch {
-        return :can_save(chain_into(switch.takes, raised_by))
+        return :can_save(chains.ending_at(switch.takes, raised_by))
       }
     }
 
@@ -69,29 +68,8 @@ fn saving(books: Allocation, switch: Switch) -> Int {
   demand.substitutes_per_copy(switch.gives_up) - demand.substitutes_per_copy(switch.takes)
 }
 
-// Follows the switches that raised an edition's price. If they run into a circle, it returns that.
-fn chain_into(edition: Size, raised_by: [Switch?]) -> List<Switch> {
-  var chain = List<Switch>(), next = edition
-  while raised_by[next] is some(switch) {
-    if chain.find(switch) is some(start) { return chain.split_off(start) }
-    chain.push(switch)
-    next = switch.gives_up
-  }
-
-  chain
-}
-
-// Moves as many copies as the chain allows.
-fn make_switches(edit books: Allocation, chain: [Switch]) {
-  first = chain[0]
-  is_circle = chain.any(switch => switch.gives_up == first.takes)
-  var copies = if is_circle { Int.max_value() } else { books.idle(first.takes) }
-  for switch in chain {
-    copies = min(copies, books.given[switch.course][switch.gives_up])
-  }
-
-  for switch in chain { books.take_back(switch.course, switch.gives_up, copies) }
-
-  // allow(slow-guard): it only adds up one course's copies and one edition's.
-  for switch in chain { books.give(switch.course, switch.takes, copies) }
+// A circle needs no idle copies, but any other chain takes them from the shelf.
+fn room_for(books: Allocation, chain: [Switch]) -> Int {
+  taken = chain[0].takes
+  if chain.any(switch => switch.gives_up == taken) { Int.max_value() } else { books.idle(taken) }
 }
