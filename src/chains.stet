@@ -1,8 +1,13 @@
 // Has courses switch editions in one term, each taking the copies that the next one gives up.
-import ./allocation { Allocation }
+import ./allocation { Allocation, Demand }
 
 // A student of the course gives up a copy of one edition, and takes one of another.
 pub data Switch { course: Size, gives_up: Size, takes: Size }
+
+// `demand` is the course's. The result is negative if the switch saves a substitute.
+pub fn Switch.added_substitutes(self, demand: Demand) -> Int {
+  demand.substitutes_per_copy(@takes) - demand.substitutes_per_copy(@gives_up)
+}
 
 // `taken_by` has the switch that takes each edition, if there is one. This follows them back from
 // `edition`. If they run into a circle, it returns just that.

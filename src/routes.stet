@@ -1,4 +1,5 @@
 // Finds the cheapest ways for one term's one-term classes to free a copy of each edition.
+import ./chains { Switch }
 import ./plan { TermPlan }
 import ./replay { Step }
 
@@ -21,46 +22,48 @@ pub fn Cost.plus(self, other: Cost) -> Cost {
   }
 }
 
-// A student of the course gives up one edition and takes another, and either may be "no book". With
-// no course, it's the shelf that gives up an idle copy or takes a spare one.
-data Link { course: Size?, gives_up: Size, takes: Size, cost: Cost }
+// A switch, and what it does to the term's totals. So that gaining or losing a book is a switch
+// too, "no book" counts as the edition after the last. The shelf counts as the course after the
+// last, and gives up an idle copy or takes a spare one.
+data Link { switch: Switch, cost: Cost }
 
-// The lists are by edition, and have one more place at the end, for "no book".
-pub type Routes { term: Size, costs: List<Cost?>, first_links: List<Link?> }
+// The lists are by edition, including "no book".
+pub type Routes { term: Size, shelf: Size, costs: List<Cost?>, first_switches: List<Switch?> }
 
 // The classes get a copy of `offered` in return, if there is one. This is the Bellman-Ford
 // algorithm, so they must already have as many books as they can, with the fewest substitutes.
 pub fn Routes.new(terms: [TermPlan], term: Size, offered: Size?) -> Routes {
   no_book = terms[term].stock.size
   var costs = List<Cost?>.filled(no_book + 1, none)
-  var first_links = List<Link?>.filled(no_book + 1, none)
+  var first_switches = List<Switch?>.filled(no_book + 1, none)
   costs[offered else no_book] = Cost {}
-  links = links_in(terms[term])
+  shelf = terms[term].demands.size
+  links = links_in(terms[term], no_book, shelf)
   for _ in 0..=no_book {
     var is_settled = true
     for link in links {
-      rest = costs[link.takes] else continue
+      rest = costs[link.switch.takes] else continue
       cost = rest.plus(link.cost)
-      if costs[link.gives_up] is some(known) and known <= cost { continue }
-      costs[link.gives_up] = cost
-      first_links[link.gives_up] = link
+      freed = link.switch.gives_up
+      if costs[freed] is some(known) and known <= cost { continue }
+      costs[freed] = cost
+      first_switches[freed] = link.switch
       is_settled = false
     }
 
-    if is_settled { return Routes { term, costs, first_links } }
+    if is_settled { return Routes { term, shelf, costs, first_switches } }
   }
 
   panic("the one-term classes' books could be handed out better")
 }
 
-fn links_in(term: TermPlan) -> List<Link> {
-  no_book = term.stock.size
+fn links_in(term: TermPlan, no_book: Size, shelf: Size) -> List<Link> {
   var links = List<Link>()
   for edition in 0..no_book {
     cost = Cost { links: 1 }
-    links.push(Link { course: none, gives_up: no_book, takes: edition, cost })
+    links.push(Link { switch: Switch { course: shelf, gives_up: no_book, takes: edition }, cost })
     if term.idle(edition) > 0 {
-      links.push(Link { course: none, gives_up: edition, takes: no_book, cost })
+      links.push(Link { switch: Switch { course: shelf, gives_up: edition, takes: no_book }, cost })
     }
   }
 
@@ -75,9 +78,7 @@ fn links_in(term: TermPlan) -> List<Link> {
       cost = Cost { substitutes: -term.demands[course].substitutes_per_copy(gives_up), links: 1 }
       add_takes(edit links, term, course, gives_up, cost)
       links.push(Link {
-        course,
-        gives_up,
-        takes: no_book,
+        switch: Switch { course, gives_up, takes: no_book },
         cost: Cost { ..cost, short: 1, displaced: 1 },
       })
     }
@@ -90,7 +91,7 @@ fn add_takes(edit links: List<Link>, term: TermPlan, course: Size, gives_up: Siz
   demand = term.demands[course]
   for takes in demand.permitted() {
     added = Cost { substitutes: demand.substitutes_per_copy(takes) }
-    links.push(Link { course, gives_up, takes, cost: cost.plus(added) })
+    links.push(Link { switch: Switch { course, gives_up, takes }, cost: cost.plus(added) })
   }
 }
 
@@ -103,15 +104,15 @@ pub fn Routes.can_free(self, edition: Size) -> Bool { @costs[edition]?.displaced
 pub fn Routes.steps(self, edition: Size) -> List<Step> {
   no_book = @costs.size - 1
   var steps = List<Step>(), next = edition
-  while @first_links[next] is some(link) {
-    next = link.takes
-    course = link.course else continue
-    if link.gives_up != no_book {
-      steps.push(Step { term: @term, course, edition: link.gives_up, copies: -1 })
+  while @first_switches[next] is some(Switch { course, gives_up, takes }) {
+    next = takes
+    if course == @shelf { continue }
+    if gives_up != no_book {
+      steps.push(Step { term: @term, course, edition: gives_up, copies: -1 })
     }
 
-    if next != no_book {
-      steps.push(Step { term: @term, course, edition: next, copies: 1 })
+    if takes != no_book {
+      steps.push(Step { term: @term, course, edition: takes, copies: 1 })
     }
   }
 

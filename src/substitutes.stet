@@ -35,7 +35,7 @@ fn price_editions(books: Allocation, batch: Int) -> Pricing {
   loop {
     var is_settled = true
     for switch in switches {
-      price = Int(prices[switch.gives_up]) + saving(books, switch)
+      price = Int(prices[switch.gives_up]) - switch.added_substitutes(books.demands[switch.course])
       if price <= prices[switch.takes] { continue }
       prices[switch.takes] = u32(price)
       raised_by[switch.takes] = switch
@@ -61,11 +61,6 @@ fn possible_switches(books: Allocation, batch: Int) -> List<Switch> {
   }
 
   switches
-}
-
-fn saving(books: Allocation, switch: Switch) -> Int {
-  demand = books.demands[switch.course]
-  demand.substitutes_per_copy(switch.gives_up) - demand.substitutes_per_copy(switch.takes)
 }
 
 // A circle needs no idle copies, but any other chain takes them from the shelf.

@@ -1,12 +1,14 @@
 // Improves a plan by giving continuing students other editions.
+import ./chains { Switch }
 import ./plan { Plan, TermPlan }
 import ./replay { Step }
 import ./resharing
 import ./routes { Cost, Routes }
 import ./trail { Trail }
 
-// A student who is handed a copy in the term `first` gets another edition in its place.
-data Switch { course: Size, first: Size, last: Size, gives_up: Size, takes: Size }
+// A continuing student's switch lasts from the term `first`, when the copy is handed out, until the
+// class ends.
+data LastingSwitch { switch: Switch, first: Size, last: Size }
 
 // Goes on until each term serves as many as it can, and no one switch leaves fewer students short
 // or saves a substitute. It ends because each change lowers some term's shortage and no earlier
@@ -19,25 +21,32 @@ pub fn settle(edit plan: Plan, may_displace: Bool) -> Set<(Size, Size)> {
   loop {
     resharing.refill(edit plan)
     trail.leap(edit plan)
-    if make_switches(edit plan, may_displace, edit displacing) { continue }
+    if make_helpful_switches(edit plan, may_displace, edit displacing) { continue }
     if not spare_continuing_classes(edit plan) { return displacing }
   }
 }
 
 // Returns false if no switch helps.
-fn make_switches(edit plan: Plan, may_displace: Bool, edit displacing: Set<(Size, Size)>) -> Bool {
+fn make_helpful_switches(
+  edit plan: Plan,
+  may_displace: Bool,
+  edit displacing: Set<(Size, Size)>,
+) -> Bool {
   var has_switched = false
   for edition in 0..plan.edition_count() {
     var routes = routes_for(plan.terms, edition)
-    for switch in switches_from(plan, edition) {
-      while switch.helps(plan, routes) {
-        if switch.displaces(routes) {
+    for lasting in switches_from(plan, edition) {
+      while lasting.helps(plan, routes) {
+        if lasting.displaces(routes) {
           if not may_displace { break }
-          displacing.add((switch.first, switch.course))
+          displacing.add((lasting.first, lasting.switch.course))
         }
 
-        replay.repeat(edit plan, switch.steps(routes))
-        for term in switch.first..=switch.last { routes[term] = Routes(plan.terms, term, edition) }
+        replay.repeat(edit plan, lasting.steps(routes))
+        for term in lasting.first..=lasting.last {
+          routes[term] = Routes(plan.terms, term, edition)
+        }
+
         has_switched = true
       }
     }
@@ -54,11 +63,11 @@ fn spare_continuing_classes(edit plan: Plan) -> Bool {
   var has_switched = false, open_terms = resharing.open_terms(plan)
   for edition in 0..plan.edition_count() {
     var routes = routes_for(plan.terms, edition), open_routes = routes_for(open_terms, edition)
-    for switch in switches_from(plan, edition) {
-      is_promising = switch.may_spare(open_routes) and switch.is_possible(plan, routes)
-      if not is_promising or switch.displaces(routes) { continue }
+    for lasting in switches_from(plan, edition) {
+      is_promising = lasting.may_spare(open_routes) and lasting.is_possible(plan, routes)
+      if not is_promising or lasting.displaces(routes) { continue }
       var trial = copy plan
-      replay.apply(edit trial, switch.steps(routes), 1)
+      replay.apply(edit trial, lasting.steps(routes), 1)
       resharing.refill(edit trial)
       if not is_eased(plan.shortages(), trial.shortages()) { continue }
 
@@ -84,10 +93,10 @@ pub fn cut_order(edit plan: Plan) -> Bool {
   var has_cut = false, spare = routes_for(plan.terms, none)
   for edition in 0..plan.edition_count() {
     var routes = routes_for(plan.terms, edition)
-    for switch in switches_from(plan, edition) {
+    for lasting in switches_from(plan, edition) {
       for ordered in 0..plan.edition_count() {
-        while switch.may_free(ordered, plan, routes, spare) {
-          steps = switch.steps_to_leave_off(ordered, edit plan, routes) else break
+        while lasting.may_free(ordered, plan, routes, spare) {
+          steps = lasting.steps_to_leave_off(ordered, edit plan, routes) else break
           replay.repeat(edit plan, steps)
           routes = routes_for(plan.terms, edition)
           spare = routes_for(plan.terms, none)
@@ -102,16 +111,22 @@ pub fn cut_order(edit plan: Plan) -> Bool {
 
 // A quick test that the switch can be made, and would free a copy of the ordered edition in each
 // term that has none to spare. If there's no such term, the copy can be left off without a switch.
-fn Switch.may_free(self, ordered: Size, plan: Plan, routes: [Routes], spare: [Routes]) -> Bool {
-  if plan.terms[0].bought[ordered] == 0 or plan.handed(@first, @course, @gives_up) == 0 {
-    return false
-  }
+fn LastingSwitch.may_free(
+  self,
+  ordered: Size,
+  plan: Plan,
+  routes: [Routes],
+  spare: [Routes],
+) -> Bool {
+  if plan.terms[0].bought[ordered] == 0 or not @has_student(plan) { return false }
 
   for term in 0..spare.size {
     is_switched = @first <= term <= @last
-    if is_switched and not routes[term].can_free(@takes) { return false }
+    if is_switched and not routes[term].can_free(@switch.takes) { return false }
     if spare[term].can_free(ordered) { continue }
-    if not (is_switched and spare[term].can_free(@takes) and routes[term].can_free(ordered)) {
+    if not (is_switched
+        and spare[term].can_free(@switch.takes)
+        and routes[term].can_free(ordered)) {
       return false
     }
   }
@@ -120,7 +135,7 @@ fn Switch.may_free(self, ordered: Size, plan: Plan, routes: [Routes], spare: [Ro
 }
 
 // Tries the switch, and leaves the plan as it was.
-fn Switch.steps_to_leave_off(
+fn LastingSwitch.steps_to_leave_off(
   self,
   ordered: Size,
   edit plan: Plan,
@@ -143,15 +158,16 @@ fn routes_for(terms: [TermPlan], offered: Size?) -> List<Routes> {
   List.filled_by(terms.size, term => Routes(terms, term, offered))
 }
 
-fn switches_from(plan: Plan, gives_up: Size) -> List<Switch> {
-  var switches = List<Switch>()
+fn switches_from(plan: Plan, gives_up: Size) -> List<LastingSwitch> {
+  var switches = List<LastingSwitch>()
   for class in plan.classes {
     demand = plan.terms[class.first].demands[class.course]
     for first in class.first..=class.last {
       if plan.handed(first, class.course, gives_up) == 0 { continue }
       for takes in demand.permitted() {
         if takes == gives_up { continue }
-        switches.push(Switch { course: class.course, first, last: class.last, gives_up, takes })
+        switch = Switch { course: class.course, gives_up, takes }
+        switches.push(LastingSwitch { switch, first, last: class.last })
       }
     }
   }
@@ -159,18 +175,24 @@ fn switches_from(plan: Plan, gives_up: Size) -> List<Switch> {
   switches
 }
 
-fn Switch.is_possible(self, plan: Plan, routes: [Routes]) -> Bool {
-  plan.handed(@first, @course, @gives_up) > 0
-    and routes[@first..@last + 1].all(term => term.cost(@takes) is not none)
+// Some student is still handed the edition that's given up.
+fn LastingSwitch.has_student(self, plan: Plan) -> Bool {
+  plan.handed(@first, @switch.course, @switch.gives_up) > 0
 }
 
-fn Switch.displaces(self, routes: [Routes]) -> Bool { not routes[@first].can_free(@takes) }
+fn LastingSwitch.is_possible(self, plan: Plan, routes: [Routes]) -> Bool {
+  @has_student(plan) and routes[@first..@last + 1].all(term => term.cost(@switch.takes) is not none)
+}
+
+fn LastingSwitch.displaces(self, routes: [Routes]) -> Bool {
+  not routes[@first].can_free(@switch.takes)
+}
 
 // A quick test that a later term could have fewer students short, and that none must have more.
-fn Switch.may_spare(self, open_routes: [Routes]) -> Bool {
+fn LastingSwitch.may_spare(self, open_routes: [Routes]) -> Bool {
   var may_ease = false
   for term in @first..=@last {
-    cost = open_routes[term].cost(@takes) else return false
+    cost = open_routes[term].cost(@switch.takes) else return false
     if cost.short > 0 { return false }
     if cost.short < 0 and term > @first { may_ease = true }
   }
@@ -180,13 +202,13 @@ fn Switch.may_spare(self, open_routes: [Routes]) -> Bool {
 
 // No term has more students short. Some term has fewer, or else every course has as many books and
 // there are fewer substitutes.
-fn Switch.helps(self, plan: Plan, routes: [Routes]) -> Bool {
-  if plan.handed(@first, @course, @gives_up) == 0 { return false }
-  demand = plan.terms[@first].demands[@course]
-  own = demand.substitutes_per_copy(@takes) - demand.substitutes_per_copy(@gives_up)
+fn LastingSwitch.helps(self, plan: Plan, routes: [Routes]) -> Bool {
+  if not @has_student(plan) { return false }
+  demand = plan.terms[@first].demands[@switch.course]
+  own = @switch.added_substitutes(demand)
   var total = Cost { substitutes: own * (@last - @first + 1) }
   for term in @first..=@last {
-    cost = routes[term].cost(@takes) else return false
+    cost = routes[term].cost(@switch.takes) else return false
     if cost.short > 0 { return false }
     total = total.plus(cost)
   }
@@ -194,12 +216,12 @@ fn Switch.helps(self, plan: Plan, routes: [Routes]) -> Bool {
   total < Cost {}
 }
 
-fn Switch.steps(self, routes: [Routes]) -> List<Step> {
+fn LastingSwitch.steps(self, routes: [Routes]) -> List<Step> {
   var steps = List<Step>()
   for term in @first..=@last {
-    steps.push(Step { term, course: @course, edition: @gives_up, copies: -1 })
-    steps.push(Step { term, course: @course, edition: @takes, copies: 1 })
-    steps.append(routes[term].steps(@takes))
+    steps.push(Step { term, course: @switch.course, edition: @switch.gives_up, copies: -1 })
+    steps.push(Step { term, course: @switch.course, edition: @switch.takes, copies: 1 })
+    steps.append(routes[term].steps(@switch.takes))
   }
 
   steps
