@@ -59,13 +59,7 @@ pub fn Forecast.of(school: School, today: Date) -> Forecast {
   terms = school.calendar.terms
   first = terms.find_where(term => term.starts >= today) else terms.size
   plans = title_plan.plan_titles(school, today, first)
-  coming = List.filled_by(terms.size - first, at => TermForecast {
-    term: terms[first + at],
-    outcomes: in_course_order(plans.flat_map(plan => plan.outcomes(at))),
-    purchases: purchases_between(plans, at, at + 1),
-    one_term_hand_out: in_course_order(plans.flat_map(plan => plan.one_term_hand_out(at))),
-  })
-
+  coming = List.filled_by(terms.size - first, at => forecast_term(terms[first + at], at, plans))
   whole_order = purchases_between(plans, 0, coming.size)
   if not are_for_short_courses(whole_order, coming, school) {
     panic("an edition is ordered for no short course")
@@ -104,6 +98,31 @@ pub fn Forecast.of(school: School, today: Date) -> Forecast {
   }
 
   forecast
+}
+
+// `at` is the term's position among those that are still to come.
+fn forecast_term(term: Term, at: Size, plans: [TitlePlan]) -> TermForecast {
+  proved require every plan in plans {
+    at < plan.needs.size
+      and plan.bought.size == plan.needs.size + 1
+      and orders.is_enough(plan.bought[at + 1], plan.needs[at])
+  }
+
+  // Its purchases are what all the titles buy for this term.
+  claim result.term == term and is_listed_up_to(result.purchases, plans, at, at + 1, plans.size, 0)
+
+  var outcomes = List<Outcome>(), one_term_hand_out = List<Outcome>()
+  for plan in plans {
+    outcomes.append(plan.outcomes(at))
+    one_term_hand_out.append(plan.one_term_hand_out(at))
+  }
+
+  TermForecast {
+    term,
+    outcomes: in_course_order(outcomes),
+    purchases: purchases_between(plans, at, at + 1),
+    one_term_hand_out: in_course_order(one_term_hand_out),
+  }
 }
 
 fn in_course_order(take outcomes: List<Outcome>) -> List<Outcome> {
