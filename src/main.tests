@@ -86,6 +86,39 @@ test "every line of a random school's report is right" (seed: u64) with scenario
   })
 }
 
+// README.md's examples.
+
+const readme: Str = embed "../README.md"
+
+// The fenced block that begins with these words.
+fn readme_block(start: Str) -> Text {
+  blocks = readme.split_text("```\n").list()
+  blocks.first_where(block => block.starts_with(start)) else panic("README.md has no such block")
+}
+
+test "the example's report begins and ends as README.md shows" with scenarios {
+  with_example(() => {
+    result = run_command("school --today 2027-06-15")
+    expect result.stdout.starts_with(readme_block("Textbook forecast as of"))
+    expect result.stdout.ends_with(readme_block("== All terms =="))
+  })
+}
+
+test "README.md's continuing class gets the hand-out that's shown" with scenarios {
+  with_example(() => {
+    write_file("school/enrollment.csv", readme_block("term,course,students,through"))
+    result = run_command("school --today 2027-06-15")
+    expect result.stdout.contains(readme_block("Hand out to continuing classes"))
+  })
+}
+
+test "README.md's replaced edition gets the order that's shown" {
+  var files = samples.files(books: "", courses: "", enrollment: "Fall,Chemistry,96")
+  files.books.text = readme_block("title,edition,copies,replaced_by")
+  files.courses.text = readme_block("course,title,edition,also_accepts")
+  expect samples.report_on("2027-06-15", files).ends_with(readme_block("Order 19 copies in all"))
+}
+
 // The date.
 
 test "without --today, the date is the clock's" with scenarios {
