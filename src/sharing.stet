@@ -12,9 +12,7 @@ data Search { is_reached: List<Bool>, taken_by: List<Switch?>, found: Size? }
 fn search(books: Allocation, courses: [Size]) -> Search {
   var is_reached = List.filled(books.stock.size, false), queue = Deque<Size>()
   var taken_by = List<Switch?>.filled(books.stock.size, none)
-  var is_tried = List.filled(books.demands.size, false)
   for course in courses {
-    is_tried[course] = true
     for edition in books.demands[course].permitted() {
       if is_reached[edition] { continue }
       is_reached[edition] = true
@@ -25,8 +23,7 @@ fn search(books: Allocation, courses: [Size]) -> Search {
   while queue.pop_front() is some(edition) {
     if books.idle(edition) > 0 { return Search { is_reached, taken_by, found: edition } }
     for course, row in books.given {
-      if row[edition] == 0 or is_tried[course] { continue }
-      is_tried[course] = true
+      if row[edition] == 0 { continue }
       for takes in books.demands[course].permitted() {
         if is_reached[takes] { continue }
         is_reached[takes] = true
